@@ -1,0 +1,30 @@
+// These tests run the real main on a simulated machine.
+import server/scenarios { CommandResult, run_command }
+
+fn with_tool(scene: fn()) { scenarios.run(main, autostart: false, scene) }
+
+fn prints(lines: [Str]) -> CommandResult { CommandResult { stdout: lines.join("\n") + "\n" } }
+
+fn refuses(message: Str) -> CommandResult {
+  CommandResult { exit_code: 2, stderr: "filemode: {message}\n" }
+}
+
+test "translate takes a mode in any form, even one that looks like an option" with scenarios {
+  with_tool(() => {
+    expect run_command("translate 2755 -rw-r--r-- ---------- --x--x--x drwxrwxrwt") == prints([
+      "2755  rwxr-sr-x",
+      "0644  rw-r--r--",
+      "0000  ---------",
+      "0111  --x--x--x",
+      "1777  rwxrwxrwt",
+    ])
+  })
+}
+
+test "translate prints nothing if any mode is wrong" with scenarios {
+  with_tool(() => {
+    expect run_command("translate 644 789")
+      == refuses(`"789" isn't a mode. Write one as 2755 or rwxr-sr-x`)
+    expect run_command("translate").exit_code == 2
+  })
+}
