@@ -41,12 +41,37 @@ fn bits_if(condition: Bool, bits: Mode) -> Mode {
   if condition { bits } else { 0 }
 }
 
+// Returns none for digits, which can't follow a class.
+pub fn Action.who(self) -> Who? {
+  match self {
+    :letters(who, _, _) | :like(who, _, _) => who
+    :digits(_, _) => none
+  }
+}
+
+pub fn Who.only(class: Class) -> Who {
+  Who { owner: class is :owner, group: class is :group, others: class is :others }
+}
+
+pub fn Who.has(self, class: Class) -> Bool { (@bits() & class.bits) != 0 }
+
 pub fn Who.is_empty(self) -> Bool { not (@owner or @group or @others) }
 
 pub fn Who.bits(self) -> Mode {
   bits_if(@owner, Class.owner.bits)
     | bits_if(@group, Class.group.bits)
     | bits_if(@others, Class.others.bits)
+}
+
+// The letters for each permission that any class has in `bits`.
+pub fn Letters.of_bits(bits: Mode) -> Letters {
+  Letters {
+    read: (bits & read_bits) != 0,
+    write: (bits & write_bits) != 0,
+    execute: (bits & execute_bits) != 0,
+    set_id: (bits & set_id_bits) != 0,
+    sticky: (bits & sticky_bit) != 0,
+  }
 }
 
 // The bits that the letters always stand for, in all three classes. That leaves out X.

@@ -5,10 +5,10 @@ pub type Mode = u16 where it <= 0o7777
 // The three classes of user. `bits` is all that belongs to a class: its read, write and execute
 // bits, which are `shift` bits up, and its one special bit. A listing shows the special bit in the
 // place of execute, as `with_execute` or `without_execute`.
-pub table Class | letter: u8 | bits: Mode | shift: Shift | with_execute: u8 | without_execute: u8 {
-  owner         | 'u'        | 0o4700     | 6            | 's'              | 'S'
-  group         | 'g'        | 0o2070     | 3            | 's'              | 'S'
-  others        | 'o'        | 0o1007     | 0            | 't'              | 'T'
+pub table Class | letter: Str | bits: Mode | shift: Shift | with_execute: u8 | without_execute: u8 {
+  owner         | "u"         | 0o4700     | 6            | 's'              | 'S'
+  group         | "g"         | 0o2070     | 3            | 's'              | 'S'
+  others        | "o"         | 0o1007     | 0            | 't'              | 'T'
 }
 
 pub type Shift = Int where 0 <= it <= 6

@@ -1,0 +1,186 @@
+// Reads a change as chmod takes it, and writes actions back in that form.
+
+import scan { Scanner }
+import ./actions { Action, Context, Letters, Operator, Who }
+import ./modes { Class, Mode }
+
+// What stands between two commas, with the text that it was read from.
+pub data Clause { text: Text, form: Form }
+
+pub type Form =
+  | octal(Mode)  // Up to four digits, which can only be a whole change.
+  | actions(List<Action>)
+
+// `rest` is the end of the change, from where the mistake is.
+pub data BadChange { change: Text, rest: Text, problem: Problem }
+
+pub table Problem  | message: LogLine {
+  no_operator      | "expected u, g, o or a, and then +, - or ="
+  bad_letter       | "after +, - or = come letters from rwxXst, or just one of u, g and o"
+  bad_octal        | "an octal mode has digits from 0 to 7, and is at most 7777"
+  octal_in_list    | "an octal mode can't be joined to other clauses, so give it as a change of its own"
+  misplaced_digits | "digits can't follow u, g, o or a, and have to end their clause"
+}
+
+pub BadChange is Shown {
+  fn text(self) -> LogLine {
+    if @rest.is_empty() {
+      return "can't read the change {@change} at its end: {@problem.message}"
+    }
+
+    "can't read the change {@change} at {@rest}: {@problem.message}"
+  }
+}
+
+const decimal_digits = ascii_set("0123456789")
+const class_letters = ascii_set("ugoa")
+const permission_letters = ascii_set("rwxXst")
+
+pub fn Clause.actions(self) -> List<Action> {
+  match @form {
+    :octal(mode) => octal_actions(mode)
+    :actions(list) => list
+  }
+}
+
+// What an octal mode of up to four digits does: 2755 is u=rwx,g=rxs,o=rx.
+pub fn octal_actions(mode: Mode) -> List<Action> {
+  [set_class(:owner, mode), set_class(:group, mode), set_class(:others, mode)]
+}
+
+fn set_class(class: Class, mode: Mode) -> Action {
+  :letters(Who.only(class), :set, Letters.of_bits(mode & class.bits))
+}
+
+// An octal mode replaces all twelve bits, except that a directory keeps its set-ID bits.
+pub proof fn octal_sets_the_mode(wanted: Mode, mode: Mode, context: Context) {
+  claim actions.outcome(octal_actions(wanted), mode, context)
+    == if context.is_directory { wanted | (mode & 0o6000) } else { wanted }
+}
+
+// Reads one change, such as u+rwX,go-w or 2755.
+pub fn parse(change: Str) -> List<Clause> {
+  var scanner = scan.new(change)
+  if starts_with_digit(scanner) { return [read_octal_change(edit scanner)] }
+
+  var clauses: List<Clause> = [read_clause(edit scanner)]
+  while scanner.eat(",") { clauses.push(read_clause(edit scanner)) }
+  clauses
+}
+
+fn mistake(scanner: Scanner, problem: Problem) -> BadChange {
+  BadChange { change: scanner.text, rest: scanner.rest, problem }
+}
+
+fn starts_with_digit(scanner: Scanner) -> Bool {
+  scanner.peek_byte() is some(byte) and byte.is_digit()
+}
+
+fn is_at_clause_end(scanner: Scanner) -> Bool { scanner.peek_byte() is none | some(',') }
+
+fn read_digits(edit scanner: Scanner) -> Mode {
+  start = scanner
+  modes.from_octal(scanner.eat_while(decimal_digits)) else fail mistake(start, :bad_octal)
+}
+
+fn read_octal_change(edit scanner: Scanner) -> Clause {
+  mode = read_digits(edit scanner)
+  if not is_at_clause_end(scanner) { fail mistake(scanner, :bad_octal) }
+  if not scanner.is_at_end() { fail mistake(scanner, :octal_in_list) }
+
+  // A fifth digit tells chmod to clear a directory's set-ID bits too.
+  form: Form = if scanner.text.size > 4 { :actions([:digits(:set, mode)]) } else { :octal(mode) }
+  Clause { text: scanner.text, form }
+}
+
+fn read_clause(edit scanner: Scanner) -> Clause {
+  if starts_with_digit(scanner) { fail mistake(scanner, :octal_in_list) }
+
+  start = scanner.offset()
+  named = scanner.eat_while(class_letters)
+  who = Who {
+    owner: named.has('u') or named.has('a'),
+    group: named.has('g') or named.has('a'),
+    others: named.has('o') or named.has('a'),
+  }
+
+  var list = List<Action>()
+  while read_operator(edit scanner) is some(operator) {
+    list.push(read_action(edit scanner, who, operator))
+  }
+
+  if list.is_empty() { fail mistake(scanner, :no_operator) }
+  if not is_at_clause_end(scanner) { fail mistake(scanner, :bad_letter) }
+  Clause { text: scanner.text_since(start), form: :actions(list) }
+}
+
+fn read_operator(edit scanner: Scanner) -> Operator? {
+  for operator in Operator.all {
+    if scanner.eat(operator.sign) { return operator }
+  }
+
+  none
+}
+
+// Reads what follows an operator.
+fn read_action(edit scanner: Scanner, who: Who, operator: Operator) -> Action {
+  if starts_with_digit(scanner) {
+    if not who.is_empty() { fail mistake(scanner, :misplaced_digits) }
+    bits = read_digits(edit scanner)
+    if not is_at_clause_end(scanner) { fail mistake(scanner, :misplaced_digits) }
+    return :digits(operator, bits)
+  }
+
+  for source in Class.all {
+    if scanner.eat(source.letter) { return :like(who, operator, source) }
+  }
+
+  given = scanner.eat_while(permission_letters)
+  :letters(who, operator, Letters {
+    read: given.has('r'),
+    write: given.has('w'),
+    execute: given.has('x'),
+    capital_x: given.has('X'),
+    set_id: given.has('s'),
+    sticky: given.has('t'),
+  })
+}
+
+// Writes a chain as one change. Neighbors that name the same classes share a clause.
+pub fn spell(chain: [Action]) -> Text {
+  // chmod refuses an empty change, but takes this one, which adds nothing.
+  if chain.is_empty() { return "a+" }
+
+  var text = ""
+  for at, action in chain {
+    who = action.who()
+    if at == 0 or who is none or who != chain[at - 1].who() {
+      if at > 0 { text.add(",") }
+      if who is some(named) { text.add(spell_who(named)) }
+    }
+
+    text.add(match action {
+      :letters(_, operator, letters) => operator.sign + spell_letters(letters)
+      :like(_, operator, source) => operator.sign + source.letter
+      :digits(operator, bits) => operator.sign + Int(bits).to_radix(8, 3)
+    })
+  }
+
+  text
+}
+
+fn spell_who(who: Who) -> Text {
+  if who.owner and who.group and who.others { return "a" }
+  Class.all.filter(class => who.has(class)).map(class => class.letter).join("")
+}
+
+fn spell_letters(letters: Letters) -> Text {
+  var text = ""
+  if letters.read { text.add("r") }
+  if letters.write { text.add("w") }
+  if letters.execute { text.add("x") }
+  if letters.capital_x { text.add("X") }
+  if letters.set_id { text.add("s") }
+  if letters.sticky { text.add("t") }
+  text
+}
