@@ -84,7 +84,7 @@ pub fn Letters.bits(self) -> Mode {
 }
 
 // Gives all three classes the read, write and execute bits that `source` has.
-fn spread(mode: Mode, source: Class) -> Mode {
+pub fn spread(mode: Mode, source: Class) -> Mode {
   own = mode & source.bits
   bits_if((own & read_bits) != 0, read_bits)
     | bits_if((own & write_bits) != 0, write_bits)

@@ -1,0 +1,53 @@
+// Decides whether two chains have the same effect, on every mode.
+//
+// It needn't try all 4,096 modes under all 512 masks. A mode is four columns of three bits: read,
+// write, execute and special. What an action does to a column depends only on that column of the
+// mode and of the mask, so eight samples, which give every column each of its values, are enough.
+
+part proofs/effects
+
+import ./actions { Action, Context, Mask, apply_all, outcome }
+import ./modes { Mode }
+
+// The creation masks under which two chains have to agree.
+pub type Masks = every_mask | only(Mask)
+
+// In each of these, a class has all of its bits or none.
+const sample_modes: [Mode; 8] = [0o0000, 0o7777, 0o4700, 0o2070, 0o1007, 0o6770, 0o5707, 0o3077]
+
+pub spec fn Masks.include(self, mask: Mask) -> Bool {
+  match self {
+    :every_mask => true
+    :only(given) => mask == given
+  }
+}
+
+// The chains leave the same mode, whatever it was before, on a file and on a directory.
+pub spec fn are_equivalent(a: [Action], b: [Action], masks: Masks) -> Bool {
+  every mode: Mode {
+    every context: Context {
+      if masks.include(context.mask) { outcome(a, mode, context) == outcome(b, mode, context) }
+    }
+  }
+}
+
+pub fn have_same_effect(a: [Action], b: [Action], masks: Masks) -> Bool {
+  claim result == are_equivalent(a, b, masks)
+
+  proof samples_decide(a, b, masks)
+  match masks {
+    :every_mask => sample_modes.all(sample => agree_on_samples(a, b, sample & 0o777))
+    :only(mask) => agree_on_samples(a, b, mask)
+  }
+}
+
+fn agree_on_samples(a: [Action], b: [Action], mask: Mask) -> Bool {
+  claim result == samples_agree(a, b, mask)
+
+  file = Context { is_directory: false, mask }
+  directory = Context { is_directory: true, mask }
+  sample_modes.all(mode => {
+    apply_all(a, mode, file) == apply_all(b, mode, file)
+      and apply_all(a, mode, directory) == apply_all(b, mode, directory)
+  })
+}

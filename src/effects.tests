@@ -1,0 +1,26 @@
+import ./syntax
+
+fn same(a: Str, b: Str, masks: Masks = :every_mask) -> Bool {
+  have_same_effect(actions_of(a), actions_of(b), masks)
+}
+
+fn actions_of(change: Str) -> List<Action> {
+  syntax.parse(change).flat_map(clause => clause.actions())
+}
+
+expect same("u+r,u+w", "u+rw")
+expect same("a+x,a+X", "a+x")
+expect same("o+s,u+t,g+g", "a+")
+
+test "chains that differ in just one odd case are told apart" {
+  expect not same("755", "00755")                // a directory with a set-ID bit
+  expect not same("a-x,a+X", "a-x")              // any directory
+  expect not same("u=u", "a+")                   // a file that's set-user-ID
+  expect not same("u+X,u-x,g+X", "u-x,g+X,o+X")  // a file that others can't execute
+}
+
+test "chains may agree under one mask and not under another" {
+  expect same("+w", "u+w", :only(0o022))
+  expect not same("+w", "u+w", :only(0o002))
+  expect not same("+w", "u+w")
+}

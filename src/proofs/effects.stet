@@ -1,0 +1,151 @@
+// Why eight samples decide whether two chains are equivalent.
+
+part of effects
+
+spec fn samples_agree(a: [Action], b: [Action], mask: Mask) -> Bool {
+  spec file = Context { is_directory: false, mask }
+  spec directory = Context { is_directory: true, mask }
+  every mode in sample_modes {
+    outcome(a, mode, file) == outcome(b, mode, file)
+      and outcome(a, mode, directory) == outcome(b, mode, directory)
+  }
+}
+
+spec fn is_column(bits: Mode) -> Bool { bits is 0o444 | 0o222 | 0o111 | 0o7000 }
+
+spec fn agree_in(column: Mode, a: Mode, b: Mode) -> Bool { (a & column) == (b & column) }
+
+// Two starting points that can't be told apart by looking at `column`.
+spec fn look_alike(column: Mode, mode: Mode, context: Context, twin: Mode, other: Context) -> Bool {
+  is_column(column)
+    and agree_in(column, mode, twin)
+    and agree_in(column, context.mask, other.mask)
+    and context.is_directory == other.is_directory
+}
+
+proof fn action_keeps_columns_apart(
+  action: Action,
+  column: Mode,
+  mode: Mode,
+  context: Context,
+  twin: Mode,
+  other: Context,
+) {
+  require look_alike(column, mode, context, twin, other)
+
+  claim agree_in(
+    column,
+    actions.apply(action, mode, context),
+    actions.apply(action, twin, other),
+  ) by {
+    cases action
+  }
+
+  if action is :like(_, _, source) {
+    prove agree_in(column, actions.spread(mode, source), actions.spread(twin, source)) by {
+      cases source
+    }
+  }
+}
+
+proof fn chain_keeps_columns_apart(
+  chain: [Action],
+  column: Mode,
+  mode: Mode,
+  context: Context,
+  twin: Mode,
+  other: Context,
+) {
+  require look_alike(column, mode, context, twin, other)
+
+  claim agree_in(column, outcome(chain, mode, context), outcome(chain, twin, other))
+
+  if chain.last() is some(last) {
+    spec before = chain[..chain.size - 1]
+    chain_keeps_columns_apart(before, column, mode, context, twin, other)
+    action_keeps_columns_apart(
+      last,
+      column,
+      outcome(before, mode, context),
+      context,
+      outcome(before, twin, other),
+      other,
+    )
+  }
+}
+
+// The sample that has the same bits as `mode` in `column`.
+spec fn sample_like(mode: Mode, column: Mode) -> Mode {
+  claim sample_modes.has(result)
+  claim if is_column(column) { agree_in(column, mode, result) }
+
+  actions.Who {
+    owner: (mode & column & 0o4700) != 0,
+    group: (mode & column & 0o2070) != 0,
+    others: (mode & column & 0o1007) != 0,
+  }.bits()
+}
+
+spec fn all_samples_agree(a: [Action], b: [Action], masks: Masks) -> Bool {
+  match masks {
+    :every_mask => every sample in sample_modes { samples_agree(a, b, sample & 0o777) }
+    :only(mask) => samples_agree(a, b, mask)
+  }
+}
+
+proof fn samples_decide_a_column(
+  a: [Action],
+  b: [Action],
+  masks: Masks,
+  column: Mode,
+  mode: Mode,
+  context: Context,
+) {
+  require all_samples_agree(a, b, masks), masks.include(context.mask), is_column(column)
+
+  claim agree_in(column, outcome(a, mode, context), outcome(b, mode, context))
+
+  spec twin = sample_like(mode, column)
+  spec mask: Mask = if masks is :every_mask {
+    sample_like(context.mask, column) & 0o777
+  } else {
+    context.mask
+  }
+
+  spec other = Context { ..context, mask }
+  prove samples_agree(a, b, mask)
+  prove outcome(a, twin, other) == outcome(b, twin, other)
+  chain_keeps_columns_apart(a, column, mode, context, twin, other)
+  chain_keeps_columns_apart(b, column, mode, context, twin, other)
+}
+
+proof fn samples_decide_a_mode(
+  a: [Action],
+  b: [Action],
+  masks: Masks,
+  mode: Mode,
+  context: Context,
+) {
+  require all_samples_agree(a, b, masks), masks.include(context.mask)
+
+  claim outcome(a, mode, context) == outcome(b, mode, context)
+
+  samples_decide_a_column(a, b, masks, 0o444, mode, context)
+  samples_decide_a_column(a, b, masks, 0o222, mode, context)
+  samples_decide_a_column(a, b, masks, 0o111, mode, context)
+  samples_decide_a_column(a, b, masks, 0o7000, mode, context)
+}
+
+proof fn samples_decide(a: [Action], b: [Action], masks: Masks) {
+  claim all_samples_agree(a, b, masks) == are_equivalent(a, b, masks)
+
+  if all_samples_agree(a, b, masks) {
+    prove every mode: Mode {
+      every context: Context {
+        if masks.include(context.mask) { outcome(a, mode, context) == outcome(b, mode, context) }
+      }
+    } by {
+      samples_decide_a_mode(a, b, masks, mode, context)
+    }
+  }
+}
