@@ -51,3 +51,14 @@ fn agree_on_samples(a: [Action], b: [Action], mask: Mask) -> Bool {
       and apply_all(a, mode, directory) == apply_all(b, mode, directory)
   })
 }
+
+// Returns the mode that `chain` gives every regular file under every mask, if there's just one.
+pub fn fixed_mode(chain: [Action]) -> Mode? {
+  fixed = apply_all(chain, 0, Context { is_directory: false, mask: 0 })
+  for sample in sample_modes {
+    context = Context { is_directory: false, mask: sample & 0o777 }
+    if sample_modes.any(mode => apply_all(chain, mode, context) != fixed) { return none }
+  }
+
+  fixed
+}

@@ -4,9 +4,7 @@ fn same(a: Str, b: Str, masks: Masks = :every_mask) -> Bool {
   have_same_effect(actions_of(a), actions_of(b), masks)
 }
 
-fn actions_of(change: Str) -> List<Action> {
-  syntax.parse(change).flat_map(clause => clause.actions())
-}
+fn actions_of(change: Str) -> List<Action> { syntax.actions_in(syntax.parse(change)) }
 
 expect same("u+r,u+w", "u+rw")
 expect same("a+x,a+X", "a+x")
@@ -24,3 +22,7 @@ test "chains may agree under one mask and not under another" {
   expect not same("+w", "u+w", :only(0o002))
   expect not same("+w", "u+w")
 }
+
+expect fixed_mode(actions_of("a=rx,u+w,g+s")) == 0o2755
+expect fixed_mode(actions_of("u=rw,go=u,a+X")) == 0o666
+expect fixed_mode(actions_of(each("u+x", "u=rw,g=r", "=rw", "a=rX", "ug=rw,o+rwx"))) is none

@@ -6,7 +6,7 @@ import ./translate
 
 // Translates, explains and collapses Unix file modes, without touching any file.
 type Command =
-  | translate(modes: Words)  // show each mode in octal and listing form
+  | translate(modes: Words)  // show each mode in octal, listing and symbolic form
 
 // These are AnyText because a mode or a change may begin with a dash.
 type Words = List<cli.AnyText> where it.size > 0

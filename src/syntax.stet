@@ -43,6 +43,10 @@ pub fn Clause.actions(self) -> List<Action> {
   }
 }
 
+pub fn actions_in(clauses: [Clause]) -> List<Action> {
+  clauses.flat_map(clause => clause.actions())
+}
+
 // What an octal mode of up to four digits does: 2755 is u=rwx,g=rxs,o=rx.
 pub fn octal_actions(mode: Mode) -> List<Action> {
   [set_class(:owner, mode), set_class(:group, mode), set_class(:others, mode)]

@@ -1,4 +1,4 @@
-fn actions_of(change: Str) -> List<Action> { parse(change).flat_map(clause => clause.actions()) }
+fn actions_of(change: Str) -> List<Action> { actions_in(parse(change)) }
 
 fn respell(change: Str) -> Text { spell(actions_of(change)) }
 

@@ -1,21 +1,31 @@
 // Shows one mode in each of its forms.
 
+import ./effects
 import ./listing
 import ./modes { Mode }
+import ./syntax
 
-pub type NotAMode { text: Text }
+pub data NotAMode { text: Text, reason: Reason }
+
+pub table Reason | message: LogLine {
+  unreadable     | "isn't a mode. Write one as 2755, rwxr-sr-x or u=rwx,g=rxs,o=rx"
+  relative       | "is a change, whose result depends on the file's mode or the creation mask. Try explain"
+}
 
 pub NotAMode is Shown {
-  fn text(self) -> LogLine { "{@text} isn't a mode. Write one as 2755 or rwxr-sr-x" }
+  fn text(self) -> LogLine { "{@text} {@reason.message}" }
 }
 
 // Returns a line with every form of the mode that `text` gives in any one of them.
 pub fn all_forms(text: Str) -> Text {
   mode = read_mode(text)
-  "{modes.to_octal(mode)}  {modes.to_listing(mode)}\n"
+  "{modes.to_octal(mode)}  {modes.to_listing(mode)}  {syntax.spell(syntax.octal_actions(mode))}\n"
 }
 
 fn read_mode(text: Str) -> Mode {
-  field = listing.read_mode_field(text) else fail NotAMode { text }
-  field.mode
+  // The listing form comes first, since -rw-r--r-- is a valid change too.
+  if listing.read_mode_field(text) is some(field) { return field.mode }
+
+  clauses = syntax.parse(text) catch _ { fail NotAMode { text, reason: :unreadable } }
+  effects.fixed_mode(syntax.actions_in(clauses)) else fail NotAMode { text, reason: :relative }
 }
