@@ -1,0 +1,65 @@
+// Collapses a chain of actions into a shorter one that has the same effect.
+
+import ./actions { Action }
+import ./effects { Masks, are_equivalent, have_same_effect }
+
+// Leaving out any action, or any run of neighbors, would change the effect. It's runs that count,
+// because a clause can hold several actions, and some are only useless together.
+pub spec fn has_nothing_useless(chain: [Action], masks: Masks) -> Bool {
+  every start in 0..chain.size {
+    every end in start + 1..chain.size + 1 {
+      not are_equivalent(chain[..start] + chain[end..], chain, masks)
+    }
+  }
+}
+
+pub fn collapse(chain: [Action], masks: Masks) -> List<Action> {
+  claim are_equivalent(result, chain, masks)
+  claim has_nothing_useless(result, masks)
+  claim result.size <= chain.size
+
+  // The search is cubic in the length of what it's given. Taking one action at a time keeps that
+  // short, however long the chain is.
+  var kept = List<Action>()
+  for at, action in chain {
+    invariant are_equivalent(kept, chain[..at], masks)
+    invariant has_nothing_useless(kept, masks) and kept.size <= at
+
+    kept.push(action)
+    kept = drop_useless(kept, masks)
+  }
+
+  kept
+}
+
+fn drop_useless(chain: [Action], masks: Masks) -> List<Action> {
+  claim are_equivalent(result, chain, masks)
+  claim has_nothing_useless(result, masks)
+  claim result.size <= chain.size
+
+  var kept = copy chain
+  while without_a_useless_run(kept, masks) is some(shorter) {
+    invariant are_equivalent(kept, chain, masks) and kept.size <= chain.size
+
+    kept = shorter
+  }
+
+  kept
+}
+
+fn without_a_useless_run(chain: [Action], masks: Masks) -> List<Action>? {
+  claim if result is some(shorter) {
+    are_equivalent(shorter, chain, masks) and shorter.size < chain.size
+  }
+
+  claim if result is none { has_nothing_useless(chain, masks) }
+
+  for start in 0..chain.size {
+    for end in start + 1..chain.size + 1 {
+      shorter = chain[..start] + chain[end..]
+      if have_same_effect(shorter, chain, masks) { return shorter }
+    }
+  }
+
+  none
+}

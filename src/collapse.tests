@@ -1,0 +1,46 @@
+import ./actions { Context }
+import ./syntax
+
+fn collapsed(changes: Str, masks: Masks = :every_mask) -> Text {
+  chain = changes.words().list().flat_map(change => syntax.actions_in(syntax.parse(change)))
+  syntax.spell(collapse(chain, masks))
+}
+
+test "a clause goes if it's repeated, overridden or empty" {
+  expect collapsed("u+x u+x") == "u+x"
+  expect collapsed("u+x go-w u-x") == "go-w,u-x"
+  expect collapsed("a+x u+X") == "a+x"
+  expect collapsed("u+rwX,go-w a=r") == "a=r"
+  expect collapsed("o+s u+t g+") == "a+"
+}
+
+test "an overridden clause stays if a later one has used its work" {
+  expect collapsed("u+x g+X u-x") == "u+x,g+X,u-x"
+  expect collapsed("u+w g=u u-w") == "u+w,g=u,u-w"
+}
+
+test "a clause stays if it matters only to directories" {
+  expect collapsed("g-s a=r") == "g-s,a=r"
+  expect collapsed("a-x a+X") == "a-x+X"
+}
+
+test "a clause that's useless under one mask goes only if that mask is given" {
+  expect collapsed("u+w +w") == "u+w,+w"
+  expect collapsed("ug+w +w", :only(0o022)) == "ug+w"
+}
+
+test "clauses go that are only useless together" {
+  swap = "o=u,u=g,g=o "
+  expect collapsed(swap.repeat(101)) == "o=u,u=g,g=o"
+}
+
+// This tries every mode, and so doesn't rely on the samples.
+test "the collapsed chain leaves every mode as the chain does" (
+  chain: List<Action>,
+  context: Context,
+) {
+  short = collapse(chain, each(Masks.every_mask, Masks.only(context.mask)))
+  for mode in u16(0)..4096 {
+    expect actions.apply_all(short, mode, context) == actions.apply_all(chain, mode, context)
+  }
+}
