@@ -57,6 +57,8 @@ pub fn Who.has(self, class: Class) -> Bool { (@bits() & class.bits) != 0 }
 
 pub fn Who.is_empty(self) -> Bool { not (@owner or @group or @others) }
 
+pub fn Who.is_everyone(self) -> Bool { @owner and @group and @others }
+
 pub fn Who.bits(self) -> Mode {
   bits_if(@owner, Class.owner.bits)
     | bits_if(@group, Class.group.bits)

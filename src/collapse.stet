@@ -2,6 +2,7 @@
 
 import ./actions { Action }
 import ./effects { Masks, are_equivalent, have_same_effect }
+import ./rewrites
 
 // Leaving out any action, or any run of neighbors, would change the effect. It's runs that count,
 // because a clause can hold several actions, and some are only useless together.
@@ -27,6 +28,13 @@ pub fn collapse(chain: [Action], masks: Masks) -> List<Action> {
 
     kept.push(action)
     kept = drop_useless(kept, masks)
+  }
+
+  while tidied(kept, masks) is some(tidier) {
+    invariant are_equivalent(kept, chain, masks) and has_nothing_useless(kept, masks)
+    invariant kept.size <= chain.size
+
+    kept = drop_useless(tidier, masks)
   }
 
   kept
@@ -58,6 +66,36 @@ fn without_a_useless_run(chain: [Action], masks: Masks) -> List<Action>? {
     for end in start + 1..chain.size + 1 {
       shorter = chain[..start] + chain[end..]
       if have_same_effect(shorter, chain, masks) { return shorter }
+    }
+  }
+
+  none
+}
+
+// Returns `chain` with two actions merged or a letter left out, if that can be done. The rewrites
+// are only proposals, and each is checked here.
+fn tidied(chain: [Action], masks: Masks) -> List<Action>? {
+  claim if result is some(tidier) {
+    are_equivalent(tidier, chain, masks) and tidier.size <= chain.size
+  }
+
+  for first in 0..chain.size {
+    for second in first + 1..chain.size {
+      between = chain[first + 1..second]
+      for merged in rewrites.merges(chain[first], chain[second]) {
+        early = chain[..first] + [merged] + between + chain[second + 1..]
+        if have_same_effect(early, chain, masks) { return early }
+
+        late = chain[..first] + between + [merged] + chain[second + 1..]
+        if have_same_effect(late, chain, masks) { return late }
+      }
+    }
+  }
+
+  for at, action in chain {
+    for trimmed in rewrites.trims(action) {
+      tidier = chain[..at] + [trimmed] + chain[at + 1..]
+      if have_same_effect(tidier, chain, masks) { return tidier }
     }
   }
 

@@ -15,7 +15,7 @@ test "a clause goes if it's repeated, overridden or empty" {
 }
 
 test "an overridden clause stays if a later one has used its work" {
-  expect collapsed("u+x g+X u-x") == "u+x,g+X,u-x"
+  expect collapsed("u+x g=u u-x") == "u+x,g=u,u-x"
   expect collapsed("u+w g=u u-w") == "u+w,g=u,u-w"
 }
 
@@ -32,6 +32,28 @@ test "a clause that's useless under one mask goes only if that mask is given" {
 test "clauses go that are only useless together" {
   swap = "o=u,u=g,g=o "
   expect collapsed(swap.repeat(101)) == "o=u,u=g,g=o"
+}
+
+test "clauses are merged where they can be" {
+  expect collapsed("u+r u+w u+X") == "u+rwX"
+  expect collapsed("g-w u+x o-w") == "go-w,u+x"
+  expect collapsed("u=rwx u-w") == "u=rx"
+  expect collapsed("u-w o=g u=r g+s u+x") == "o=g,u=rx,g+s"
+  expect collapsed("u+x g+X u-x") == "g+x,u-x"
+  expect collapsed("g=u o=u") == "go=u"
+  expect collapsed("+111 +444") == "+555"
+  expect collapsed("=777 -022") == "=755"
+}
+
+test "clauses aren't merged across one that depends on them" {
+  expect collapsed("u+r g=u u+w") == "u+r,g=u,u+w"
+}
+
+test "useless letters and classes go" {
+  expect collapsed("u+rw u-w") == "u+r-w"
+  expect collapsed("u+xXt") == "u+x"
+  expect collapsed("go+w g=r") == "o+w,g=r"
+  expect collapsed("a+x o-x") == "a+x,o-x"
 }
 
 // This tries every mode, and so doesn't rely on the samples.

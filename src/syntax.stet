@@ -174,7 +174,7 @@ pub fn spell(chain: [Action]) -> Text {
 }
 
 fn spell_who(who: Who) -> Text {
-  if who.owner and who.group and who.others { return "a" }
+  if who.is_everyone() { return "a" }
   Class.all.filter(class => who.has(class)).map(class => class.letter).join("")
 }
 
