@@ -1,8 +1,10 @@
 // Collapses a chain of actions into a shorter one that has the same effect.
 
-import ./actions { Action }
+import ./actions { Action, Context }
 import ./effects { Masks, are_equivalent, have_same_effect }
+import ./modes { Mode }
 import ./rewrites
+import ./syntax
 
 // Leaving out any action, or any run of neighbors, would change the effect. It's runs that count,
 // because a clause can hold several actions, and some are only useless together.
@@ -12,6 +14,20 @@ pub spec fn has_nothing_useless(chain: [Action], masks: Masks) -> Bool {
       not are_equivalent(chain[..start] + chain[end..], chain, masks)
     }
   }
+}
+
+// Writes a collapsed chain as one change for chmod. That's an octal mode, if one does the same.
+pub fn expression(collapsed: [Action], masks: Masks) -> Text {
+  mode = as_octal(collapsed, masks) else return syntax.spell(collapsed)
+  Int(mode).to_radix(8, 3)
+}
+
+fn as_octal(chain: [Action], masks: Masks) -> Mode? {
+  claim if result is some(mode) { are_equivalent(syntax.octal_actions(mode), chain, masks) }
+
+  mask = if masks is :only(given) { given } else { 0 }
+  mode = actions.apply_all(chain, 0, Context { is_directory: false, mask })
+  if have_same_effect(syntax.octal_actions(mode), chain, masks) { mode } else { none }
 }
 
 pub fn collapse(chain: [Action], masks: Masks) -> List<Action> {

@@ -1,16 +1,13 @@
-import ./actions { Context }
-import ./syntax
-
 fn collapsed(changes: Str, masks: Masks = :every_mask) -> Text {
   chain = changes.words().list().flat_map(change => syntax.actions_in(syntax.parse(change)))
-  syntax.spell(collapse(chain, masks))
+  expression(collapse(chain, masks), masks)
 }
 
 test "a clause goes if it's repeated, overridden or empty" {
   expect collapsed("u+x u+x") == "u+x"
   expect collapsed("u+x go-w u-x") == "go-w,u-x"
   expect collapsed("a+x u+X") == "a+x"
-  expect collapsed("u+rwX,go-w a=r") == "a=r"
+  expect collapsed("u+rwX,go-w a=r") == "444"
   expect collapsed("o+s u+t g+") == "a+"
 }
 
@@ -56,12 +53,21 @@ test "useless letters and classes go" {
   expect collapsed("a+x o-x") == "a+x,o-x"
 }
 
-// This tries every mode, and so doesn't rely on the samples.
-test "the collapsed chain leaves every mode as the chain does" (
-  chain: List<Action>,
-  context: Context,
-) {
-  short = collapse(chain, each(Masks.every_mask, Masks.only(context.mask)))
+test "a chain is written in octal only if that does the same to directories too" {
+  expect collapsed("644 u+x") == "744"
+  expect collapsed("u+rwX,go-w 2755") == "2755"
+  expect collapsed("a= u+r") == "400"
+  expect collapsed("=rw", :only(0o027)) == "640"
+  expect collapsed("=rw") == "=rw"
+  expect collapsed("00755") == "=755"
+  expect collapsed("755 g-s") == "u=rwx,go=rx,g-s"
+  expect collapsed("644 a+X") == "u=rw,go=r,a+X"
+}
+
+// This reads the written expression back and tries every mode, so it doesn't rely on the samples.
+test "the expression leaves every mode as the chain does" (chain: List<Action>, context: Context) {
+  masks = each(Masks.every_mask, Masks.only(context.mask))
+  short = syntax.actions_in(syntax.parse(expression(collapse(chain, masks), masks)))
   for mode in u16(0)..4096 {
     expect actions.apply_all(short, mode, context) == actions.apply_all(chain, mode, context)
   }

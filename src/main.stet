@@ -2,20 +2,56 @@
 
 import cli
 import io
+import ./actions { Mask }
+import ./collapse
+import ./effects { Masks }
+import ./modes
+import ./syntax { Clause }
 import ./translate
 
 // Translates, explains and collapses Unix file modes, without touching any file.
 type Command =
-  | translate(modes: Words)  // show each mode in octal, listing and symbolic form
+  | translate(modes: Words)                    // show each mode in octal, listing and symbolic form
+  | collapse(changes: Words, CollapseOptions)  // write a chain of changes as one expression
+
+data CollapseOptions {
+  umask: Umask?,  // the creation mask. Without it, the expression holds under every mask
+}
 
 // These are AnyText because a mode or a change may begin with a dash.
 type Words = List<cli.AnyText> where it.size > 0
 
+type Umask { mask: Mask }
+
+Umask is Shown {
+  fn text(self) -> Text { Int(@mask).to_radix(8, 3) }
+}
+
+Umask is FromText {
+  misfit = "must be an octal mask, from 000 to 777"
+
+  fn read(text: Str) -> Umask? { Umask { mask: try Mask.of(try modes.from_octal(text)) } }
+}
+
 Command is cli.Cli
+CollapseOptions is cli.Cli { umask as "--umask MASK" }
+
+fn masks_for(umask: Umask?) -> Masks {
+  if umask is some(given) { :only(given.mask) } else { :every_mask }
+}
+
+fn clauses_of(changes: Words) -> List<Clause> {
+  changes.flat_map(change => syntax.parse(change.text()))
+}
 
 fn answer(command: Command) -> Text {
   match command {
     :translate(words) => words.map(word => translate.all_forms(word.text())).join("")
+    :collapse(changes, options) => {
+      masks = masks_for(options.umask)
+      collapsed = collapse.collapse(syntax.actions_in(clauses_of(changes)), masks)
+      collapse.expression(collapsed, masks) + "\n"
+    }
   }
 }
 

@@ -30,3 +30,21 @@ test "translate prints nothing if any mode is wrong" with scenarios {
     expect run_command("translate").exit_code == 2
   })
 }
+
+test "collapse prints just the expression" with scenarios {
+  with_tool(() => {
+    expect run_command("collapse a+x u+rw,go-w a-x") == prints(["u+rw,go-w,a-x"])
+    expect run_command("collapse -x -w") == prints(["-wx"])
+    expect run_command("collapse ug+w +w") == prints(["ug+w,+w"])
+    expect run_command("collapse ug+w +w --umask 0022") == prints(["ug+w"])
+  })
+}
+
+test "a wrong change or mask is refused" with scenarios {
+  with_tool(() => {
+    expect run_command("collapse u+x g+rq") == refuses(
+      "can't read the change \"g+rq\" at q: after +, - or = come letters from rwxXst, or just one of u, g and o"
+    )
+    expect run_command("collapse u+x --umask {each("1000", "8", "u=r")}").exit_code == 2
+  })
+}
