@@ -65,6 +65,13 @@ pub fn Who.bits(self) -> Mode {
     | bits_if(@others, Class.others.bits)
 }
 
+// Naming no class stands for all of them, but within the creation mask.
+pub fn Who.reach(self) -> Mode {
+  if @is_empty() { all_bits } else { @bits() }
+}
+
+pub fn Who.held_back(self, mask: Mask) -> Mode { bits_if(@is_empty(), mask) }
+
 // The letters for each permission that any class has in `bits`.
 pub fn Letters.of_bits(bits: Mode) -> Letters {
   Letters {
@@ -124,10 +131,9 @@ fn apply_to_classes(
   context: Context,
 ) -> Mode {
   // With no class named, `=` still clears the bits that the mask stops it from setting.
-  named = if who.is_empty() { all_bits } else { who.bits() }
-  held_back = bits_if(who.is_empty(), context.mask)
+  named = who.reach()
   kept = bits_if(context.is_directory, set_id_bits)
-  operate(operator, mode, bits & named & ~held_back, named & ~kept)
+  operate(operator, mode, bits & named & ~who.held_back(context.mask), named & ~kept)
 }
 
 // The mode after each action of `chain` in turn.

@@ -6,13 +6,19 @@ import ./actions { Mask }
 import ./collapse
 import ./effects { Masks }
 import ./modes
+import ./report
 import ./syntax { Clause }
 import ./translate
 
 // Translates, explains and collapses Unix file modes, without touching any file.
 type Command =
   | translate(modes: Words)                    // show each mode in octal, listing and symbolic form
+  | explain(changes: Words, ExplainOptions)    // say what each clause does
   | collapse(changes: Words, CollapseOptions)  // write a chain of changes as one expression
+
+data ExplainOptions {
+  umask: Umask?,  // the creation mask. Without it, 022 is assumed
+}
 
 data CollapseOptions {
   umask: Umask?,  // the creation mask. Without it, the expression holds under every mask
@@ -34,6 +40,7 @@ Umask is FromText {
 }
 
 Command is cli.Cli
+ExplainOptions is cli.Cli { umask as "--umask MASK" }
 CollapseOptions is cli.Cli { umask as "--umask MASK" }
 
 fn masks_for(umask: Umask?) -> Masks {
@@ -47,6 +54,7 @@ fn clauses_of(changes: Words) -> List<Clause> {
 fn answer(command: Command) -> Text {
   match command {
     :translate(words) => words.map(word => translate.all_forms(word.text())).join("")
+    :explain(changes, options) => report.report(clauses_of(changes), masks_for(options.umask))
     :collapse(changes, options) => {
       masks = masks_for(options.umask)
       collapsed = collapse.collapse(syntax.actions_in(clauses_of(changes)), masks)

@@ -48,3 +48,29 @@ test "a wrong change or mask is refused" with scenarios {
     expect run_command("collapse u+x --umask {each("1000", "8", "u=r")}").exit_code == 2
   })
 }
+
+test "explain goes through the clauses, and then collapses them" with scenarios {
+  with_tool(() => {
+    expect run_command("explain u+rw,go-w 2755") == prints([
+      "Creation mask: 022 (assumed)",
+      "",
+      "u+rw",
+      "  owner: add read and write",
+      "go-w",
+      "  group and others: remove write",
+      "2755",
+      "  owner: set to read, write and execute",
+      "  group: set to read, execute and set-group-ID",
+      "  others: set to read and execute",
+      "  clear set-user-ID, except on a directory",
+      "  clear the sticky bit",
+      "",
+      "As one expression, under any mask: 2755",
+    ])
+
+    expect run_command("explain --umask 0 -w")
+      == prints(["Creation mask: 000", "", "-w", "  everyone: remove write"])
+    expect run_command("explain --umask 222 +w o+s").stdout
+      .ends_with("\nAs one expression, under this mask: a+ (which changes nothing)\n")
+  })
+}
