@@ -8,3 +8,55 @@ expect read_mode_field(each("", "d", "d755", "?rwxr-xr-x", "-rwxr-xr-x++", "érw
 test "every kind and mode is read" (kind: Kind, mode: Mode) {
   expect read_mode_field(kind.letter + modes.to_listing(mode)) == ModeField { kind, mode }
 }
+
+fn names_in(lines: [Str]) -> List<Text> { parse(lines.join("\n")).map(entry => entry.name) }
+
+test "a line may have just a mode and a name, with a slash for a directory" {
+  expect parse("\u{feff}644 a b\r\n\n 2755\tsite/\nrwx------  c/\nprw-r--r-- 12 monkeys") == [
+    Entry { name: "a b", kind: :file, mode: 0o644 },
+    Entry { name: "site/", kind: :directory, mode: 0o2755 },
+    Entry { name: "c/", kind: :directory, mode: 0o700 },
+    Entry { name: "12 monkeys", kind: :pipe, mode: 0o644 },
+  ]
+  expect parse("") == []
+}
+
+test "the name is found in each layout of ls -l" {
+  expect names_in([
+    "total 4.0K",
+    "-rw-r--r--  1 ann staff  837 Jan  6 05:58 two  spaces",
+    "-rw-r--r--. 1 root 0 4096 Jan  6  2024 3 May 4 2020 notes",
+    "-rw-r--r--@ 1 ann domain users 1.2M  6 Jan 05:58 british",
+    "crw-rw-rw-  1 root root 1, 3 2027-01-06 05:58 null",
+    "lrwxrwxrwx  1 7 2027-01-06 05:58:49.000000000 +0000 bin -> usr/bin",
+    "-rw-r--r--  1 ann ann 837 janv.  6 05:58 unknown",
+  ])
+    == [
+      "two  spaces",
+      "3 May 4 2020 notes",
+      "british",
+      "null",
+      "bin -> usr/bin",
+      "1 ann ann 837 janv.  6 05:58 unknown",
+    ]
+}
+
+test "a heading gives its folder to the names below it" {
+  expect names_in(["/:", "total 0", "644 a:", "", "2024 photos:", "total 0", "644 b"])
+    == ["/a:", "2024 photos/b"]
+}
+
+test "a line that can't be read is never skipped" {
+  expect names_in(["644 a", "", each("648 b", "-rw-r--r b", "b:", "total eclipse")]) fails BadLine {
+    number: 3,
+    problem: :no_mode,
+  }
+
+  expect parse(each("644", "-rw-r--r--  ")) fails BadLine { number: 1, problem: :no_name }
+}
+
+test "whatever follows a mode, the mode is read and the name is the end of the line" (rest: Text) {
+  line = "drwxr-sr-x 2 {rest.replace("\n", " ")}z"
+  [entry] = parse(line) else panic("expected one entry")
+  expect entry.kind == :directory and entry.mode == 0o2755 and line.ends_with(entry.name)
+}

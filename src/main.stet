@@ -5,6 +5,7 @@ import io
 import ./actions { Mask }
 import ./collapse
 import ./effects { Masks }
+import ./listing { Entry }
 import ./modes
 import ./report
 import ./syntax { Clause }
@@ -12,12 +13,15 @@ import ./translate
 
 // Translates, explains and collapses Unix file modes, without touching any file.
 type Command =
-  | translate(modes: Words)                    // show each mode in octal, listing and symbolic form
-  | explain(changes: Words, ExplainOptions)    // say what each clause does
+  | translate(modes: Words)  // show each mode in octal, listing and symbolic form
+  // say what each clause does, and show modes before and after
+  | explain(changes: Words, ExplainOptions)
   | collapse(changes: Words, CollapseOptions)  // write a chain of changes as one expression
 
 data ExplainOptions {
   umask: Umask?,  // the creation mask. Without it, 022 is assumed
+  // lines from ls -l, or with a mode and a name. Use - for standard input
+  listing: cli.FileOrDash?,
 }
 
 data CollapseOptions {
@@ -40,7 +44,7 @@ Umask is FromText {
 }
 
 Command is cli.Cli
-ExplainOptions is cli.Cli { umask as "--umask MASK" }
+ExplainOptions is cli.Cli { umask as "--umask MASK", listing as "--listing FILE" }
 CollapseOptions is cli.Cli { umask as "--umask MASK" }
 
 fn masks_for(umask: Umask?) -> Masks {
@@ -51,10 +55,19 @@ fn clauses_of(changes: Words) -> List<Clause> {
   changes.flat_map(change => syntax.parse(change.text()))
 }
 
+// A name that isn't UTF-8 is only shown, so it's no reason to refuse the listing.
+fn read_listing(file: cli.FileOrDash) -> List<Entry> {
+  listing.parse(io.reader_or_stdin(file.path()).read_all().utf8_lossy())
+}
+
 fn answer(command: Command) -> Text {
   match command {
     :translate(words) => words.map(word => translate.all_forms(word.text())).join("")
-    :explain(changes, options) => report.report(clauses_of(changes), masks_for(options.umask))
+    :explain(changes, options) => {
+      clauses = clauses_of(changes)
+      entries = options.listing.map(file => read_listing(file))
+      report.report(clauses, masks_for(options.umask), entries)
+    }
     :collapse(changes, options) => {
       masks = masks_for(options.umask)
       collapsed = collapse.collapse(syntax.actions_in(clauses_of(changes)), masks)

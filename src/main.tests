@@ -1,5 +1,5 @@
 // These tests run the real main on a simulated machine.
-import server/scenarios { CommandResult, run_command }
+import server/scenarios { CommandResult, run_command, write_file }
 
 fn with_tool(scene: fn()) { scenarios.run(main, autostart: false, scene) }
 
@@ -72,5 +72,49 @@ test "explain goes through the clauses, and then collapses them" with scenarios 
       == prints(["Creation mask: 000", "", "-w", "  everyone: remove write"])
     expect run_command("explain --umask 222 +w o+s").stdout
       .ends_with("\nAs one expression, under this mask: a+ (which changes nothing)\n")
+  })
+}
+
+test "explain shows every mode in a listing before and after" with scenarios {
+  with_tool(() => {
+    write_file("files", "400 notes\n577 run\n2600 site/\nlrwxrwxrwx here -> site\n644 fine\n")
+    expect run_command("explain u+rwX,go-w --listing files").stdout.ends_with(
+      prints([
+        "As one expression, under any mask: u+rwX,go-w",
+        "",
+        "Before               After            Name",
+        "0400 -r--------  ->  0600 -rw-------  notes",
+        "0577 -r-xrwxrwx  ->  0755 -rwxr-xr-x  run",
+        "2600 drw---S---  ->  2700 drwx--S---  site/",
+        "0777 lrwxrwxrwx  ==  0777 lrwxrwxrwx  here -> site  (a link's own mode never changes)",
+        "0644 -rw-r--r--  ==  0644 -rw-r--r--  fine",
+        "",
+        "3 of 5 modes would change.",
+      ]).stdout
+    )
+  })
+}
+
+test "the listing can come from standard input, and the mask applies to it" with scenarios {
+  with_tool(() => {
+    expect run_command("explain +w --listing -", input: "0 a").stdout.contains("->  0200 ")
+    expect run_command("explain +w --listing - --umask 2", input: "0 a").stdout
+      .contains("->  0220 ")
+    expect run_command("explain +w --listing -").stdout.ends_with("0 of 0 modes would change.\n")
+  })
+}
+
+test "a name can't send control codes to the terminal" with scenarios {
+  with_tool(() => {
+    expect run_command("explain +w --listing -", input: concat(["0 a\u{1b}[2J", [u8(255)]])).stdout
+      .contains("  a\u{fffd}[2J\u{fffd}\n")
+  })
+}
+
+test "a listing that's missing or wrong is refused" with scenarios {
+  with_tool(() => {
+    expect run_command("explain +w --listing gone") == refuses(`"gone": no such file or folder`)
+    expect run_command("explain +w --listing -", input: "644 a\n644")
+      == refuses("line 2 of the listing: expected a file's name after the mode")
   })
 }
