@@ -1,0 +1,19 @@
+#!/bin/sh
+# Runs the built program on a long chain and a long listing.
+set -eu
+
+# 50,000 clauses, in 500 changes.
+awk 'BEGIN {
+  split("u g o ug go a", who); split("+ - + - =", operator); split("r w x X s t rw rX u g o", what)
+  for (n = 1; n <= 50000; n++)
+    printf "%s%s%s%s", who[1 + int(rand() * 8)], operator[1 + int(rand() * 5)],
+      what[1 + int(rand() * 11)], n % 100 ? "," : "\n"
+}' > changes
+awk 'BEGIN { for (n = 0; n < 500000; n++) print "-rw-rw-rw- 1 ann ann 5 Jan  6 05:58 file-" n }' > files
+
+start=$(date +%s)
+"$PROGRAM" explain --listing files -- $(cat changes) 0640 > out
+echo "50,000 clauses on 500,000 files took $(( $(date +%s) - start )) s"
+
+test "$(grep -c '^0666 -rw-rw-rw-  ->  0640 -rw-r-----  file-' out)" = 500000
+test "$(tail -n 1 out)" = '500000 of 500000 modes would change.'
