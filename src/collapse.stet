@@ -42,8 +42,9 @@ pub fn collapse(chain: [Action], masks: Masks) -> List<Action> {
     invariant are_equivalent(kept, chain[..at], masks)
     invariant has_nothing_useless(kept, masks) and kept.size <= at
 
-    kept.push(action)
-    kept = drop_useless(kept, masks)
+    // An action that adds nothing needs no search, and it's the one to go, not an earlier twin.
+    longer = (copy kept) + [action]
+    if not have_same_effect(longer, kept, masks) { kept = drop_useless(longer, masks) }
   }
 
   while tidied(kept, masks) is some(tidier) {

@@ -23,6 +23,7 @@ test "a clause stays if it matters only to directories" {
 
 test "a clause that's useless under one mask goes only if that mask is given" {
   expect collapsed("u+w +w") == "u+w,+w"
+  expect collapsed("u+w +w", :only(0o022)) == "u+w"
   expect collapsed("ug+w +w", :only(0o022)) == "ug+w"
 }
 
