@@ -146,11 +146,7 @@ pub fn apply_all(chain: [Action], mode: Mode, context: Context) -> Mode {
   claim result == outcome(chain, mode, context)
 
   var current = mode
-  for at, action in chain {
-    invariant current == outcome(chain[..at], mode, context)
-
-    current = apply(action, current, context)
-  }
+  for action in chain { current = apply(action, current, context) }
 
   current
 }

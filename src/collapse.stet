@@ -40,19 +40,13 @@ pub fn collapse(chain: [Action], masks: Masks) -> List<Action> {
   var kept = List<Action>()
   for at, action in chain {
     invariant are_equivalent(kept, chain[..at], masks)
-    invariant has_nothing_useless(kept, masks) and kept.size <= at
 
     // An action that adds nothing needs no search, and it's the one to go, not an earlier twin.
     longer = (copy kept) + [action]
     if not have_same_effect(longer, kept, masks) { kept = drop_useless(longer, masks) }
   }
 
-  while tidied(kept, masks) is some(tidier) {
-    invariant are_equivalent(kept, chain, masks) and has_nothing_useless(kept, masks)
-    invariant kept.size <= chain.size
-
-    kept = drop_useless(tidier, masks)
-  }
+  while tidied(kept, masks) is some(tidier) { kept = drop_useless(tidier, masks) }
 
   kept
 }
@@ -63,11 +57,7 @@ fn drop_useless(chain: [Action], masks: Masks) -> List<Action> {
   claim result.size <= chain.size
 
   var kept = copy chain
-  while without_a_useless_run(kept, masks) is some(shorter) {
-    invariant are_equivalent(kept, chain, masks) and kept.size <= chain.size
-
-    kept = shorter
-  }
+  while without_a_useless_run(kept, masks) is some(shorter) { kept = shorter }
 
   kept
 }

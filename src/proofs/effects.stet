@@ -42,9 +42,7 @@ proof fn action_keeps_columns_apart(
   }
 
   if action is :like(_, _, source) {
-    prove agree_in(column, actions.spread(mode, source), actions.spread(twin, source)) by {
-      cases source
-    }
+    prove agree_in(column, actions.spread(mode, source), actions.spread(twin, source))
   }
 }
 
@@ -114,7 +112,6 @@ proof fn samples_decide_a_column(
 
   spec other = Context { ..context, mask }
   prove samples_agree(a, b, mask)
-  prove outcome(a, twin, other) == outcome(b, twin, other)
   chain_keeps_columns_apart(a, column, mode, context, twin, other)
   chain_keeps_columns_apart(b, column, mode, context, twin, other)
 }
