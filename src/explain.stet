@@ -4,8 +4,8 @@ import ./actions { Action, Letters, Mask, Operator, Who, all_bits, set_id_bits, 
 import ./modes { Class, Mode, execute_bits, read_bits, special_bits, write_bits }
 import ./syntax { Clause }
 
-const conditional_execute =
-  "execute (only for a directory, or a file that already has an execute bit)"
+const capital_x_note =
+  "(conditional execute is only for directories, and files that already have an execute bit)"
 
 // Returns one or more lines, in the order that the clause acts.
 pub fn explain(clause: Clause, mask: Mask) -> List<Text> {
@@ -26,6 +26,11 @@ fn explain_action(action: Action, mask: Mask) -> List<Text> {
   }
 
   if lines.is_empty() { lines.push("change nothing") }
+  if action is :letters(who, _, letters)
+      and has_conditional_execute(letters, open_bits(who, mask)) {
+    lines.push(capital_x_note)
+  }
+
   if action.who() == Who {} and mask != 0 {
     lines.push("(no class is named, so the creation mask holds back {held_back(mask)})")
   }
@@ -43,10 +48,12 @@ fn symbolic_lines(
   names: fn(Mode) -> List<Text>,
 ) -> List<Text> {
   named = who.reach()
-  open = named & ~who.held_back(mask)
+  open = open_bits(who, mask)
   lines = class_lines(named, class => deed(operator, names(open & class.bits)))
   if operator is :set { lines + clearing_lines(named & ~given, "except") } else { lines }
 }
+
+fn open_bits(who: Who, mask: Mask) -> Mode { who.reach() & ~who.held_back(mask) }
 
 fn digit_lines(operator: Operator, bits: Mode) -> List<Text> {
   class_lines(all_bits, class => deed(operator, bit_names(bits & class.bits)))
@@ -103,11 +110,13 @@ fn deed(operator: Operator, names: [Text]) -> Text? {
   }
 }
 
+fn has_conditional_execute(letters: Letters, open: Mode) -> Bool {
+  letters.capital_x and not letters.execute and (open & execute_bits) != 0
+}
+
 fn letter_names(letters: Letters, open: Mode) -> List<Text> {
   var names = bit_names(letters.bits() & open)
-  if letters.capital_x and not letters.execute and (open & execute_bits) != 0 {
-    names.push(conditional_execute)
-  }
+  if has_conditional_execute(letters, open) { names.push("conditional execute") }
 
   names
 }

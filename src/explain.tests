@@ -3,7 +3,8 @@ fn explained(change: Str, mask: Mask = 0o022) -> List<Text> {
 }
 
 expect explained("u+rwX") == [
-  "owner: add read, write and execute (only for a directory, or a file that already has an execute bit)",
+  "owner: add read, write and conditional execute",
+  "(conditional execute is only for directories, and files that already have an execute bit)",
 ]
 
 expect explained("go-w+xX") == ["group and others: remove write", "group and others: add execute"]

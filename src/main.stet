@@ -19,9 +19,8 @@ type Command =
   | collapse(changes: Words, CollapseOptions)  // write a chain of changes as one expression
 
 data ExplainOptions {
-  umask: Umask?,  // the creation mask. Without it, 022 is assumed
-  // lines from ls -l, or with a mode and a name. Use - for standard input
-  listing: cli.FileOrDash?,
+  umask: Umask?,             // the creation mask. Without it, 022 is assumed
+  listing: cli.FileOrDash?,  // lines from ls -l, or with a mode and a name
 }
 
 data CollapseOptions {
