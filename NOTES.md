@@ -17,6 +17,22 @@
 3. A collapsed expression has the same effect as the chain it replaces.
 4. A collapsed expression has no useless clause left in it.
 5. The mode that I'm shown after a change is the one that chmod would leave.
-6. A change never touches a class that it doesn't name, nor grants what the creation mask holds back
-   when it names none.
+6. A symbolic clause that names classes leaves the others alone. One that names none never grants
+   what the creation mask holds back.
 7. My real files are never touched.
+
+## Other rules
+- `-rw-r--r--` is both a listing and a valid change. `translate` reads it as a listing. `explain` and
+  `collapse` read it as chmod would, as a change that removes permissions.
+- `translate` reads a symbolic mode as it would act on a regular file.
+- An octal mode can't be joined to other clauses by a comma, as in chmod. Digits after an operator,
+  as in `+111`, can, and they ignore the creation mask.
+- A symbolic link's own mode never changes. What chmod would do to its target isn't shown, unless the
+  target is listed too. Devices, pipes and sockets change as regular files do.
+- Each line of a listing stands alone, even if a name is repeated or two names are hard links.
+- Blank lines and the `total` lines of `ls` are skipped. A heading from `ls -lR` is put in front of
+  the names below it. Any other line without a mode and a name is an error.
+- If the date in an `ls -l` line is neither English nor ISO, all that follows the mode is shown as the
+  name.
+- Control characters and bytes that aren't UTF-8 in a name are shown as U+FFFD.
+- `explain` leaves out the collapsed expression if there's only one clause.
