@@ -51,7 +51,7 @@ fn before_and_after(entries: [Entry], chain: [Action], mask: Mask) -> Text {
     )
   }
 
-  text + "\n{changed} of {entries.size.with_noun("mode", "modes")} would change.\n"
+  text + "\n{changed.with_commas()} of {entries.size.with_noun("mode", "modes")} would change.\n"
 }
 
 fn mode_after(entry: Entry, chain: [Action], mask: Mask) -> Mode {

@@ -16,4 +16,4 @@ start=$(date +%s)
 echo "50,000 clauses on 500,000 files took $(( $(date +%s) - start )) s"
 
 test "$(grep -c '^0666 -rw-rw-rw-  ->  0640 -rw-r-----  file-' out)" = 500000
-test "$(tail -n 1 out)" = '500000 of 500000 modes would change.'
+test "$(tail -n 1 out)" = '500,000 of 500,000 modes would change.'
