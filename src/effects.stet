@@ -52,13 +52,28 @@ fn agree_on_samples(a: [Action], b: [Action], mask: Mask) -> Bool {
   })
 }
 
+// `chain` leaves every regular file with the mode `fixed`, whatever it had and whatever the mask.
+pub spec fn always_leaves(chain: [Action], fixed: Mode) -> Bool {
+  every mode: Mode {
+    every mask: Mask {
+      outcome(chain, mode, Context { is_directory: false, mask }) == fixed
+    }
+  }
+}
+
 // Returns the mode that `chain` gives every regular file under every mask, if there's just one.
 pub fn fixed_mode(chain: [Action]) -> Mode? {
+  claim if result is some(fixed) { always_leaves(chain, fixed) }
+  claim if result is none {
+    every fixed: Mode { not always_leaves(chain, fixed) }
+  }
+
   fixed = apply_all(chain, 0, Context { is_directory: false, mask: 0 })
   for sample in sample_modes {
     context = Context { is_directory: false, mask: sample & 0o777 }
     if sample_modes.any(mode => apply_all(chain, mode, context) != fixed) { return none }
   }
 
+  proof samples_decide_a_fixed_mode(chain, fixed)
   fixed
 }

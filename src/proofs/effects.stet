@@ -1,4 +1,4 @@
-// Why eight samples decide whether two chains are equivalent.
+// Why eight samples decide whether two chains are equivalent, and whether one has a fixed mode.
 
 part of effects
 
@@ -144,5 +144,40 @@ proof fn samples_decide(a: [Action], b: [Action], masks: Masks) {
     } by {
       samples_decide_a_mode(a, b, masks, mode, context)
     }
+  }
+}
+
+spec fn samples_end_as(chain: [Action], fixed: Mode) -> Bool {
+  every sample in sample_modes {
+    every mode in sample_modes {
+      outcome(chain, mode, Context { is_directory: false, mask: sample & 0o777 }) == fixed
+    }
+  }
+}
+
+proof fn samples_fix_a_column(chain: [Action], fixed: Mode, column: Mode, mode: Mode, mask: Mask) {
+  require samples_end_as(chain, fixed), is_column(column)
+
+  spec context = Context { is_directory: false, mask }
+  claim agree_in(column, outcome(chain, mode, context), fixed)
+
+  spec other = Context { is_directory: false, mask: sample_like(mask, column) & 0o777 }
+  chain_keeps_columns_apart(chain, column, mode, context, sample_like(mode, column), other)
+}
+
+proof fn samples_decide_a_fixed_mode(chain: [Action], fixed: Mode) {
+  require samples_end_as(chain, fixed)
+
+  claim always_leaves(chain, fixed)
+
+  prove every mode: Mode {
+    every mask: Mask {
+      outcome(chain, mode, Context { is_directory: false, mask }) == fixed
+    }
+  } by {
+    samples_fix_a_column(chain, fixed, 0o444, mode, mask)
+    samples_fix_a_column(chain, fixed, 0o222, mode, mask)
+    samples_fix_a_column(chain, fixed, 0o111, mode, mask)
+    samples_fix_a_column(chain, fixed, 0o7000, mode, mask)
   }
 }
