@@ -12,8 +12,35 @@ import ./syntax { Clause }
 // This is what most systems start with. The report says so when it has to assume a mask.
 const usual_mask: Mask = 0o022
 
+// The mode that a listed file is left with.
+pub spec fn mode_left(entry: Entry, chain: [Action], mask: Mask) -> Mode {
+  if entry.kind is :link { return entry.mode }
+  actions.outcome(chain, entry.mode, Context { is_directory: entry.kind is :directory, mask })
+}
+
+// A row for each entry, in order, and then a count of those whose mode `chain` changes.
+pub spec fn table_of(entries: [Entry], chain: [Action], mask: Mask) -> [u8] {
+  changed = entries.count(entry => mode_left(entry, chain, mask) != entry.mode)
+  noun = if entries.size == 1 { " mode" } else { " modes" }
+  "Before               After            Name\n"
+    + entries.flat_map(entry => row(entry, mode_left(entry, chain, mask)).bytes)
+    + "\n"
+    + decimal_with_commas(changed)
+    + " of "
+    + decimal_with_commas(entries.size)
+    + noun
+    + " would change.\n"
+}
+
 // `entries` is none if no listing was given.
 pub fn report(clauses: [Clause], masks: Masks, entries: List<Entry>?) -> Text {
+  // The table is that of the clauses as they were given, under the given mask or else 022.
+  claim if entries is some(files) {
+    result.bytes.ends_with(
+      table_of(files, syntax.actions_in(clauses), if masks is :only(given) { given } else { 0o022 })
+    )
+  }
+
   mask = if masks is :only(given) { given } else { usual_mask }
   var text = "Creation mask: {Int(mask).to_radix(8, 3)}"
   text.add(if masks is :every_mask { " (assumed)\n\n" } else { "\n\n" })
@@ -38,23 +65,44 @@ fn collapsed_line(collapsed: [Action], masks: Masks) -> Text {
 }
 
 fn before_and_after(entries: [Entry], chain: [Action], mask: Mask) -> Text {
+  claim result == table_of(entries, chain, mask)
+
   var text = "Before               After            Name\n", changed = 0
-  for entry in entries {
+  for at, entry in entries {
+    invariant text
+      == "Before               After            Name\n"
+        + entries[..at].flat_map(done => row(done, mode_left(done, chain, mask)).bytes)
+    invariant changed == entries[..at].count(done => mode_left(done, chain, mask) != done.mode)
+
     after = mode_after(entry, chain, mask)
     if after != entry.mode { changed += 1 }
-
-    arrow = if after == entry.mode { "==" } else { "->" }
-    name = printf.replace_control_chars(entry.name)
-    remark = if entry.kind is :link { "  (a link's own mode never changes)" } else { "" }
-    text.add(
-      "{both_forms(entry, entry.mode)}  {arrow}  {both_forms(entry, after)}  {name}{remark}\n"
-    )
+    text.add(row(entry, after))
   }
 
   text + "\n{changed.with_commas()} of {entries.size.with_noun("mode", "modes")} would change.\n"
 }
 
+fn row(entry: Entry, after: Mode) -> Text {
+  // Each column holds the mode that its heading says.
+  claim result.size > 38
+  claim result.bytes[..4] == modes.to_octal(entry.mode)
+    and result.bytes[6..15] == modes.to_listing(entry.mode)
+  claim result.bytes[17..19] == if after == entry.mode { "==" } else { "->" }
+  claim result.bytes[21..25] == modes.to_octal(after)
+    and result.bytes[27..36] == modes.to_listing(after)
+
+  // No name can add a row of its own.
+  claim result.bytes.find('\n') == result.size - 1
+
+  arrow = if after == entry.mode { "==" } else { "->" }
+  name = printf.replace_control_chars(entry.name)
+  remark = if entry.kind is :link { "  (a link's own mode never changes)" } else { "" }
+  "{both_forms(entry, entry.mode)}  {arrow}  {both_forms(entry, after)}  {name}{remark}\n"
+}
+
 fn mode_after(entry: Entry, chain: [Action], mask: Mask) -> Mode {
+  claim result == mode_left(entry, chain, mask)
+
   if entry.kind is :link { return entry.mode }
   actions.apply_all(chain, entry.mode, Context { is_directory: entry.kind is :directory, mask })
 }
