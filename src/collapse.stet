@@ -19,7 +19,7 @@ pub spec fn has_nothing_useless(chain: [Action], masks: Masks) -> Bool {
 // Writes a collapsed chain as one change for chmod. That's an octal mode, if one does the same.
 pub fn expression(collapsed: [Action], masks: Masks) -> Text {
   mode = as_octal(collapsed, masks) else return syntax.spell(collapsed)
-  Int(mode).to_radix(8, 3)
+  modes.to_short_octal(mode)
 }
 
 fn as_octal(chain: [Action], masks: Masks) -> Mode? {

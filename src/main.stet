@@ -33,7 +33,7 @@ type Words = List<cli.AnyText> where it.size > 0
 type Umask { mask: Mask }
 
 Umask is Shown {
-  fn text(self) -> Text { Int(@mask).to_radix(8, 3) }
+  fn text(self) -> Text { modes.to_short_octal(@mask) }
 }
 
 Umask is FromText {

@@ -19,8 +19,18 @@ pub const write_bits: Mode = 0o222
 pub const execute_bits: Mode = 0o111
 pub const special_bits: Mode = 0o7000
 
+// The mode that `text` stands for as a number in base 8, if it's one and is at most 7777.
+pub spec fn octal_mode(text: [u8]) -> Mode? {
+  if text.size == 0 or any digit in text { digit is not '0'..='7' } { return none }
+
+  value = value_of_digits(text, 8)
+  if 0 <= value <= 0o7777 { u16(value) } else { none }
+}
+
 // Writes four octal digits, as in 0644.
 pub fn to_octal(mode: Mode) -> Text {
+  claim result.size == 4 and octal_mode(result) == mode
+
   var text = ""
   text.push('0' + u8(mode >> 9))
   text.push('0' + u8((mode >> 6) & 7))
@@ -29,17 +39,39 @@ pub fn to_octal(mode: Mode) -> Text {
   text
 }
 
+// Writes three octal digits, or four if there's a special bit, as in 644 and 2755.
+pub fn to_short_octal(mode: Mode) -> Text {
+  claim result.size == if mode <= 0o777 { 3 } else { 4 }
+  claim octal_mode(result) == mode
+
+  to_octal(mode).trim_prefix("0")
+}
+
 // Reads one or more octal digits, up to 7777. There may be any number of leading zeros.
 pub fn from_octal(text: Str) -> Mode? {
+  claim result == octal_mode(text)
+
   if text.is_empty() { return none }
 
   var mode: Mode = 0
-  for digit in text.bytes {
+  for at, digit in text.bytes {
+    invariant mode == value_of_digits(text.bytes[..at], 8)
+    invariant every earlier in text.bytes[..at] { earlier is '0'..='7' }
+
     if digit is not '0'..='7' { return none }
+    proof more_digits_are_no_less(text.bytes, at + 1)
     mode = try Mode.of(mode * 8 + u16(digit - '0'))
   }
 
   mode
+}
+
+proof fn more_digits_are_no_less(text: [u8], size: Int) {
+  require 0 <= size <= text.size
+
+  claim if every digit in text { digit is '0'..='7' } {
+    0 <= value_of_digits(text[..size], 8) <= value_of_digits(text, 8)
+  }
 }
 
 // Writes the nine letters that `ls -l` shows after the file's kind, as in rwxr-sr-x.

@@ -29,3 +29,7 @@ expect from_octal("7") == 7
 expect from_octal("0000000000000000000000755") == 0o755
 expect from_octal(each("", "8", "759", "10000", "77777777777777777777777", "+7", " 7", "٧")) is none
 expect from_listing(each("", "rwxr-xr-", "rwtr-xr-x", "rwxr-xr-s", "wrxr-xr-x", "rwxr-xré")) is none
+
+test "the short octal form has three digits, or four if it needs them" {
+  for mode in u16(0)..4096 { expect to_short_octal(mode) == Int(mode).to_radix(8, 3) }
+}

@@ -34,15 +34,18 @@ pub spec fn table_of(entries: [Entry], chain: [Action], mask: Mask) -> [u8] {
 
 // `entries` is none if no listing was given.
 pub fn report(clauses: [Clause], masks: Masks, entries: List<Entry>?) -> Text {
-  // The table is that of the clauses as they were given, under the given mask or else 022.
+  spec stated_mask = if masks is :only(given) { given } else { 0o022 }
+  claim result.size > 18
+    and result.bytes[..15] == "Creation mask: "
+    and modes.octal_mode(result.bytes[15..18]) == stated_mask
+
+  // The table is that of the clauses as they were given, under the mask on the first line.
   claim if entries is some(files) {
-    result.bytes.ends_with(
-      table_of(files, syntax.actions_in(clauses), if masks is :only(given) { given } else { 0o022 })
-    )
+    result.bytes.ends_with(table_of(files, syntax.actions_in(clauses), stated_mask))
   }
 
   mask = if masks is :only(given) { given } else { usual_mask }
-  var text = "Creation mask: {Int(mask).to_radix(8, 3)}"
+  var text = "Creation mask: {modes.to_short_octal(mask)}"
   text.add(if masks is :every_mask { " (assumed)\n\n" } else { "\n\n" })
 
   for clause in clauses {

@@ -166,7 +166,7 @@ pub fn spell(chain: [Action]) -> Text {
     text.add(match action {
       :letters(_, operator, letters) => operator.sign + spell_letters(letters)
       :like(_, operator, source) => operator.sign + source.letter
-      :digits(operator, bits) => operator.sign + Int(bits).to_radix(8, 3)
+      :digits(operator, bits) => operator.sign + modes.to_short_octal(bits)
     })
   }
 
