@@ -1,7 +1,10 @@
 // Reads a change as chmod takes it, and writes actions back in that form.
 
+part proofs/syntax
+
 import scan { Scanner }
 import ./actions { Action, Context, Letters, Operator, Who }
+import ./grammar
 import ./modes { Class, Mode }
 
 // What stands between two commas, with the text that it was read from.
@@ -64,11 +67,29 @@ pub proof fn octal_sets_the_mode(wanted: Mode, mode: Mode, context: Context) {
 
 // Reads one change, such as u+rwX,go-w or 2755.
 pub fn parse(change: Str) -> List<Clause> {
+  claim fails == (grammar.meaning(change) is none)
+  claim if succeeds { grammar.meaning(change) == actions_in(result) }
+  claim if succeeds { result.map(clause => clause.text) == change.bytes.parts(',') }
+
+  proof only_octal_starts_with_a_digit(change)
   var scanner = scan.new(change)
   if starts_with_digit(scanner) { return [read_octal_change(edit scanner)] }
 
+  spec texts = change.bytes.parts(',')
+  proof first_clause_splits_off(change)
+  prove texts[0] == up_to_comma(change)
   var clauses: List<Clause> = [read_clause(edit scanner)]
-  while scanner.eat(",") { clauses.push(read_clause(edit scanner)) }
+  while scanner.eat(",") {
+    invariant is_at_clause_end(scanner) and scanner.text.ends_with(scanner.rest)
+    invariant clauses.size <= texts.size and texts[clauses.size..] == later_clauses(scanner.rest)
+    invariant are_read_from(clauses, texts[..clauses.size])
+
+    proof first_clause_splits_off(scanner.rest)
+    prove clauses.size < texts.size and texts[clauses.size] == up_to_comma(scanner.rest)
+    clauses.push(read_clause(edit scanner))
+  }
+
+  proof clauses_add_up(clauses, texts)
   clauses
 }
 
@@ -83,11 +104,25 @@ fn starts_with_digit(scanner: Scanner) -> Bool {
 fn is_at_clause_end(scanner: Scanner) -> Bool { scanner.peek_byte() is none | some(',') }
 
 fn read_digits(edit scanner: Scanner) -> Mode {
+  spec rest = (old scanner).rest.bytes
+  spec size = rest.skip(0, decimal_digits)
+  claim fails == (modes.octal_mode(rest[..size]) is none)
+  claim if succeeds {
+    modes.octal_mode(rest[..size]) == result and scanner.rest == rest[size..]
+  }
+
   start = scanner
   modes.from_octal(scanner.eat_while(decimal_digits)) else fail mistake(start, :bad_octal)
 }
 
 fn read_octal_change(edit scanner: Scanner) -> Clause {
+  proved require scanner.rest == scanner.text
+  spec change = (old scanner).text.bytes
+  claim fails == (modes.octal_mode(change) is none)
+  claim if succeeds {
+    result.text == change and grammar.meaning(change) == result.actions() and not change.has(',')
+  }
+
   mode = read_digits(edit scanner)
   if not is_at_clause_end(scanner) { fail mistake(scanner, :bad_octal) }
   if not scanner.is_at_end() { fail mistake(scanner, :octal_in_list) }
@@ -98,6 +133,20 @@ fn read_octal_change(edit scanner: Scanner) -> Clause {
 }
 
 fn read_clause(edit scanner: Scanner) -> Clause {
+  proved require scanner.text.ends_with(scanner.rest)
+  claim scanner.text == (old scanner).text
+
+  spec rest = (old scanner).rest.bytes
+  spec clause = up_to_comma(rest)
+  claim fails == (grammar.meaning_of_clause(clause) is none)
+  claim if succeeds {
+    result.form is :actions(list) and grammar.meaning_of_clause(clause) == list
+  }
+
+  claim if succeeds {
+    result.text == clause and scanner.rest == rest[clause.size..]
+  }
+
   if starts_with_digit(scanner) { fail mistake(scanner, :octal_in_list) }
 
   start = scanner.offset()
@@ -108,8 +157,20 @@ fn read_clause(edit scanner: Scanner) -> Clause {
     others: named.has('o') or named.has('a'),
   }
 
+  proof run_stops_at_a_comma(rest, class_letters)
+  proof reading_within_a_clause(rest, named.size)
+  spec whole = grammar.meaning_of_actions(who, clause[named.size..])
   var list = List<Action>()
   while read_operator(edit scanner) is some(operator) {
+    invariant scanner.rest.bytes[up_to_comma(scanner.rest).size..] == rest[clause.size..]
+    invariant list.is_empty() == (up_to_comma(scanner.rest).size == clause.size - named.size)
+    invariant up_to_comma(scanner.rest).size <= clause.size - named.size
+    invariant if grammar.meaning_of_actions(who, up_to_comma(scanner.rest)) is some(later) {
+      whole == list + later
+    } else {
+      whole is none
+    }
+
     list.push(read_action(edit scanner, who, operator))
   }
 
@@ -119,6 +180,13 @@ fn read_clause(edit scanner: Scanner) -> Clause {
 }
 
 fn read_operator(edit scanner: Scanner) -> Operator? {
+  spec rest = (old scanner).rest.bytes
+  claim result == if rest.size > 0 { grammar.operator_for(rest[0]) } else { none }
+  claim scanner.rest == if result is none { rest } else { rest[1..] }
+  claim if result is not none {
+    up_to_comma(rest).size > 0 and up_to_comma(scanner.rest) == up_to_comma(rest)[1..]
+  }
+
   for operator in Operator.all {
     if scanner.eat(operator.sign) { return operator }
   }
@@ -128,6 +196,20 @@ fn read_operator(edit scanner: Scanner) -> Operator? {
 
 // Reads what follows an operator.
 fn read_action(edit scanner: Scanner, who: Who, operator: Operator) -> Action {
+  spec rest = (old scanner).rest.bytes
+  spec clause = up_to_comma(rest)
+  spec size = grammar.operand_size(clause)
+  claim fails == (grammar.meaning_of_action(who, operator, clause[..size]) is none)
+  claim if succeeds {
+    grammar.meaning_of_action(who, operator, clause[..size]) == result
+  }
+
+  claim if succeeds {
+    scanner.rest == rest[size..] and up_to_comma(scanner.rest) == clause[size..]
+  }
+
+  proof run_stops_at_a_comma(rest, permission_letters)
+  proof reading_within_a_clause(rest, size)
   if starts_with_digit(scanner) {
     if not who.is_empty() { fail mistake(scanner, :misplaced_digits) }
     bits = read_digits(edit scanner)
@@ -135,11 +217,19 @@ fn read_action(edit scanner: Scanner, who: Who, operator: Operator) -> Action {
     return :digits(operator, bits)
   }
 
-  for source in Class.all {
+  for at, source in Class.all {
+    invariant scanner.rest == rest
+    invariant every earlier in Class.all[..at] { not rest.starts_with(earlier.letter) }
+
     if scanner.eat(source.letter) { return :like(who, operator, source) }
   }
 
+  prove not rest.starts_with(Class.all[0].letter)
+    and not rest.starts_with(Class.all[1].letter)
+    and not rest.starts_with(Class.all[2].letter)
+  prove clause.first() is not some('0'..='9' | 'u' | 'g' | 'o')
   given = scanner.eat_while(permission_letters)
+  prove given == clause[..size]
   :letters(who, operator, Letters {
     read: given.has('r'),
     write: given.has('w'),
