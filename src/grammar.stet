@@ -77,13 +77,17 @@ pub spec fn meaning_of_action(who: Who, operator: Operator, operand: [u8]) -> Ac
     some('u') => :like(who, operator, :owner)
     some('g') => :like(who, operator, :group)
     some('o') => :like(who, operator, :others)
-    else => :letters(who, operator, Letters {
-      read: operand.has('r'),
-      write: operand.has('w'),
-      execute: operand.has('x'),
-      capital_x: operand.has('X'),
-      set_id: operand.has('s'),
-      sticky: operand.has('t'),
-    })
+    else => :letters(who, operator, letters_in(operand))
+  }
+}
+
+pub spec fn letters_in(operand: [u8]) -> Letters {
+  Letters {
+    read: operand.has('r'),
+    write: operand.has('w'),
+    execute: operand.has('x'),
+    capital_x: operand.has('X'),
+    set_id: operand.has('s'),
+    sticky: operand.has('t'),
   }
 }

@@ -1,6 +1,6 @@
 // Reads a change as chmod takes it, and writes actions back in that form.
 
-part proofs/syntax
+part proofs/reading, proofs/spelling
 
 import scan { Scanner }
 import ./actions { Action, Context, Letters, Operator, Who }
@@ -242,33 +242,63 @@ fn read_action(edit scanner: Scanner, who: Who, operator: Operator) -> Action {
 
 // Writes a chain as one change. Neighbors that name the same classes share a clause.
 pub fn spell(chain: [Action]) -> Text {
+  claim if chain.is_empty() {
+    result == "a+"
+  } else {
+    grammar.meaning_of_clauses(result.bytes.parts(',')) == chain
+  }
+
   // chmod refuses an empty change, but takes this one, which adds nothing.
   if chain.is_empty() { return "a+" }
 
   var text = ""
   for at, action in chain {
+    invariant if at == 0 { text == "" } else { spells_chain(text, chain[..at]) }
+
     who = action.who()
-    if at == 0 or who is none or who != chain[at - 1].who() {
+    piece = spell_action(action)
+    prove chain[..at + 1] == chain[..at] + [action]
+    if at > 0 and who is not none and who == chain[at - 1].who() {
+      proof action_joins_a_clause(text, chain[..at], piece, action)
+    } else {
+      named = spell_who(who else Who {})
+      proof if at == 0 {
+        action_starts_a_change(named, piece, action)
+      } else {
+        action_starts_a_clause(text, chain[..at], named, piece, action)
+      }
+
       if at > 0 { text.add(",") }
-      if who is some(named) { text.add(spell_who(named)) }
+      text.add(named)
     }
 
-    text.add(match action {
-      :letters(_, operator, letters) => operator.sign + spell_letters(letters)
-      :like(_, operator, source) => operator.sign + source.letter
-      :digits(operator, bits) => operator.sign + modes.to_short_octal(bits)
-    })
+    text.add(piece)
   }
 
   text
 }
 
+fn spell_action(action: Action) -> Text {
+  claim spells_action(result, action)
+
+  match action {
+    :letters(_, operator, letters) => operator.sign + spell_letters(letters)
+    :like(_, operator, source) => operator.sign + source.letter
+    :digits(operator, bits) => operator.sign + modes.to_short_octal(bits)
+  }
+}
+
 fn spell_who(who: Who) -> Text {
+  claim spells_who(result, who)
+
   if who.is_everyone() { return "a" }
   Class.all.filter(class => who.has(class)).map(class => class.letter).join("")
 }
 
 fn spell_letters(letters: Letters) -> Text {
+  claim every letter in result.bytes { grammar.permission_set.has(letter) }
+  claim grammar.letters_in(result) == letters
+
   var text = ""
   if letters.read { text.add("r") }
   if letters.write { text.add("w") }
