@@ -1,7 +1,10 @@
 // Collapses a chain of actions into a shorter one that has the same effect.
 
+part proofs/collapse
+
 import ./actions { Action, Context }
 import ./effects { Masks, are_equivalent, have_same_effect }
+import ./grammar
 import ./modes { Mode }
 import ./rewrites
 import ./syntax
@@ -16,10 +19,51 @@ pub spec fn has_nothing_useless(chain: [Action], masks: Masks) -> Bool {
   }
 }
 
+// `change` is the text of a valid change, and has the effect of `chain`.
+pub spec fn does_the_same(change: [u8], chain: [Action], masks: Masks) -> Bool {
+  grammar.meaning(change) is some(meant) and are_equivalent(meant, chain, masks)
+}
+
+// Deleting any clause from the text, or any run of neighbors, would change what it does.
+pub spec fn has_no_useless_clause(change: [u8], masks: Masks) -> Bool {
+  clauses = change.parts(',')
+  whole = grammar.meaning(change) else []
+  every start in 0..clauses.size {
+    every end in start + 1..clauses.size + 1 {
+      not does_the_same((clauses[..start] + clauses[end..]).join(","), whole, masks)
+    }
+  }
+}
+
 // Writes a collapsed chain as one change for chmod. That's an octal mode, if one does the same.
 pub fn expression(collapsed: [Action], masks: Masks) -> Text {
-  mode = as_octal(collapsed, masks) else return syntax.spell(collapsed)
-  modes.to_short_octal(mode)
+  proved require has_nothing_useless(collapsed, masks)
+  claim does_the_same(result, collapsed, masks)
+  claim has_no_useless_clause(result, masks)
+
+  // chmod has no empty change, so a chain that does nothing still gets one clause.
+  claim if are_equivalent([], collapsed, masks) { result == "a+" }
+
+  prove if collapsed.size > 0 {
+    not are_equivalent(collapsed[..0] + collapsed[collapsed.size..], collapsed, masks)
+  }
+
+  if as_octal(collapsed, masks) is some(mode) {
+    digits = modes.to_short_octal(mode)
+    proof a_lone_clause_is_needed(digits, masks)
+    proof an_octal_mode_does_something(mode, masks)
+    return digits
+  }
+
+  text = syntax.spell(collapsed)
+  proof if collapsed.is_empty() {
+    a_plus_does_nothing(masks)
+    a_lone_clause_is_needed(text, masks)
+  } else {
+    spelling_keeps_the_rules(text, collapsed, masks)
+  }
+
+  text
 }
 
 fn as_octal(chain: [Action], masks: Masks) -> Mode? {

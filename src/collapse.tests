@@ -73,3 +73,22 @@ test "the expression leaves every mode as the chain does" (chain: List<Action>, 
     expect actions.apply_all(short, mode, context) == actions.apply_all(chain, mode, context)
   }
 }
+
+fn reads_as(change: Str) -> List<Action> { syntax.actions_in(syntax.parse(change)) }
+
+test "no clause can be deleted from the printed text" (chain: List<Action>, mask: actions.Mask) {
+  masks = each(Masks.every_mask, Masks.only(mask))
+  clauses = expression(collapse(chain, masks), masks).split(',').map(clause => "{clause}")
+  if clauses.size == 1 {
+    expect (clauses[0] == "a+") == have_same_effect(chain, [], masks)
+    return
+  }
+
+  for start in 0..clauses.size {
+    for end in start + 1..clauses.size + 1 {
+      kept = clauses[..start] + clauses[end..]
+      shorter = kept.flat_map(clause => reads_as(clause))
+      expect not have_same_effect(shorter, chain, masks)
+    }
+  }
+}

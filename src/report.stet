@@ -62,6 +62,8 @@ pub fn report(clauses: [Clause], masks: Masks, entries: List<Entry>?) -> Text {
 }
 
 fn collapsed_line(collapsed: [Action], masks: Masks) -> Text {
+  proved require collapse.has_nothing_useless(collapsed, masks)
+
   scope = if masks is :every_mask { "any mask" } else { "this mask" }
   remark = if collapsed.is_empty() { " (which changes nothing)" } else { "" }
   "As one expression, under {scope}: {collapse.expression(collapsed, masks)}{remark}\n"

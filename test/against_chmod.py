@@ -80,6 +80,24 @@ def check_chain(before, changes):
         assert after_chmod(before, [expression], mask) == wanted, f"{case}: {expression} differs"
 
 
+# A clause that matters to any mode matters to one of these. src/effects.stet says why.
+SAMPLES = {name: mode for mode in [0o0000, 0o7777, 0o4700, 0o2070, 0o1007, 0o6770, 0o5707, 0o3077]
+           for name in [f"f{mode}", f"d{mode}/"]}
+
+
+def check_every_clause_is_needed(changes):
+    mask = rng.randrange(512)
+    expression = output(PROGRAM, "collapse", "--umask", f"{mask:o}", "--", *changes).strip()
+    if expression == "a+":
+        return
+    wanted = after_chmod(SAMPLES, changes, mask)
+    clauses = expression.split(",")
+    for at, clause in enumerate(clauses):
+        rest = ",".join(clauses[:at] + clauses[at + 1:]) or "a+"
+        assert after_chmod(SAMPLES, [rest], mask) != wanted, \
+            f"{changes} under {mask:03o}: chmod doesn't need the {clause} in {expression}"
+
+
 # Every mode on a file and on a directory, and then many chains on a few modes.
 every_mode = {name: mode for mode in range(4096) for name in [f"f{mode}", f"d{mode}/"]}
 check_chain(every_mode, ["u+rwX,go-w", "o=g-x", "+X"])
@@ -94,6 +112,9 @@ for _ in range(600):
     ours = subprocess.run([PROGRAM, "collapse", "--", change], capture_output=True).returncode
     theirs = subprocess.run(["chmod", "--", change, "f0"], capture_output=True).returncode
     assert (ours, theirs) in [(0, 0), (2, 1)], f"{change!r}: we exit with {ours}, chmod with {theirs}"
+
+for _ in range(200):
+    check_every_clause_is_needed([random_change() for _ in range(rng.randint(1, 5))])
 
 # Let whoever cleans up enter the directories.
 make({name: 0o700 for name in every_mode})

@@ -52,7 +52,7 @@ proof fn clauses_add_up(clauses: [Clause], texts: [[u8]]) {
   )
 }
 
-proof fn only_octal_starts_with_a_digit(change: [u8]) {
+pub proof fn only_octal_starts_with_a_digit(change: [u8]) {
   claim if change.first() is some('0'..='9') {
     grammar.meaning_of_clauses(change.parts(',')) is none
   } else {

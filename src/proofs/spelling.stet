@@ -27,7 +27,7 @@ spec fn spells_chain(text: [u8], chain: [Action]) -> Bool {
     and named_in(clauses[clauses.size - 1]) == named_by(last)
 }
 
-proof fn clauses_join(a: [[u8]], b: [[u8]]) {
+pub proof fn clauses_join(a: [[u8]], b: [[u8]]) {
   claim if grammar.meaning_of_clauses(a) is some(first)
       and grammar.meaning_of_clauses(b) is some(second) {
     grammar.meaning_of_clauses(a + b) == first + second
