@@ -2,14 +2,19 @@
 
 import cli
 import io
-import ./actions { Mask }
+import ./actions { Action, Mask }
 import ./collapse
 import ./effects { Masks }
+import ./grammar
 import ./listing { Entry }
 import ./modes
 import ./report
 import ./syntax { Clause }
 import ./translate
+
+// Files are only ever read, and no other program is run.
+claim never uses files except [files.read]
+claim never uses programs
 
 // Translates, explains and collapses Unix file modes, without touching any file.
 type Command =
@@ -50,8 +55,27 @@ fn masks_for(umask: Umask?) -> Masks {
   if umask is some(given) { :only(given.mask) } else { :every_mask }
 }
 
+spec fn are_valid(changes: [cli.AnyText]) -> Bool {
+  every change in changes { grammar.meaning(Text(change)) is not none }
+}
+
+// All that the changes on the command line do, in order.
+spec fn chain_in(changes: [cli.AnyText]) -> [Action] {
+  changes.flat_map(change => grammar.meaning(Text(change)) else [])
+}
+
 fn clauses_of(changes: Words) -> List<Clause> {
-  changes.flat_map(change => syntax.parse(change.text()))
+  claim succeeds == are_valid(changes)
+  claim if succeeds { syntax.chain_of(result) == chain_in(changes) }
+
+  var clauses = List<Clause>()
+  for at, change in changes {
+    invariant are_valid(changes[..at]) and syntax.chain_of(clauses) == chain_in(changes[..at])
+
+    clauses.append(syntax.parse(change.text()))
+  }
+
+  clauses
 }
 
 // A name that isn't UTF-8 is only shown, so it's no reason to refuse the listing.
@@ -60,6 +84,22 @@ fn read_listing(file: cli.FileOrDash) -> List<Entry> {
 }
 
 fn answer(command: Command) -> Text {
+  // collapse takes any valid changes, and answers with one line that does the same as them all.
+  claim if command is :collapse(changes, _) { succeeds == are_valid(changes) }
+  claim if command is :collapse(changes, options) and succeeds {
+    masks: Masks = if options.umask is some(given) { :only(given.mask) } else { :every_mask }
+    result.bytes.strip_suffix("\n") is some(line)
+      and collapse.does_the_same(line, chain_in(changes), masks)
+      and collapse.has_no_useless_clause(line, masks)
+  }
+
+  // explain ends with the table for those changes, if it's given a listing.
+  claim if command is :explain(changes, options) and options.listing is not none and succeeds {
+    mask = if options.umask is some(given) { given.mask } else { 0o022 }
+    last read_listing(_) returned entries
+      and result.bytes.ends_with(report.table_of(entries, chain_in(changes), mask))
+  }
+
   match command {
     :translate(words) => words.map(word => translate.all_forms(word.text())).join("")
     :explain(changes, options) => {

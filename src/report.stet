@@ -41,7 +41,7 @@ pub fn report(clauses: [Clause], masks: Masks, entries: List<Entry>?) -> Text {
 
   // The table is that of the clauses as they were given, under the mask on the first line.
   claim if entries is some(files) {
-    result.bytes.ends_with(table_of(files, syntax.actions_in(clauses), stated_mask))
+    result.bytes.ends_with(table_of(files, syntax.chain_of(clauses), stated_mask))
   }
 
   mask = if masks is :only(given) { given } else { usual_mask }

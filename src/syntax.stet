@@ -46,7 +46,17 @@ pub fn Clause.actions(self) -> List<Action> {
   }
 }
 
+// The actions of all the clauses, in order.
+pub spec fn chain_of(clauses: [Clause]) -> [Action] {
+  clauses.flat_map(clause => match clause.form {
+    :octal(mode) => octal_actions(mode)
+    :actions(list) => list
+  })
+}
+
 pub fn actions_in(clauses: [Clause]) -> List<Action> {
+  claim result == chain_of(clauses)
+
   clauses.flat_map(clause => clause.actions())
 }
 
@@ -68,7 +78,7 @@ pub proof fn octal_sets_the_mode(wanted: Mode, mode: Mode, context: Context) {
 // Reads one change, such as u+rwX,go-w or 2755.
 pub fn parse(change: Str) -> List<Clause> {
   claim fails == (grammar.meaning(change) is none)
-  claim if succeeds { grammar.meaning(change) == actions_in(result) }
+  claim if succeeds { grammar.meaning(change) == chain_of(result) }
   claim if succeeds { result.map(clause => clause.text) == change.bytes.parts(',') }
 
   proof only_octal_starts_with_a_digit(change)

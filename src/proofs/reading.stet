@@ -42,14 +42,11 @@ spec fn are_read_from(clauses: [Clause], texts: [[u8]]) -> Bool {
 proof fn clauses_add_up(clauses: [Clause], texts: [[u8]]) {
   require are_read_from(clauses, texts)
 
-  claim grammar.meaning_of_clauses(texts) == actions_in(clauses)
+  claim grammar.meaning_of_clauses(texts) == chain_of(clauses)
 
-  flat_map_same(
-    texts,
-    text => grammar.meaning_of_clause(text) else [],
-    clauses,
-    clause => clause.actions(),
-  )
+  if clauses.size > 0 {
+    clauses_add_up(clauses[..clauses.size - 1], texts[..texts.size - 1])
+  }
 }
 
 pub proof fn only_octal_starts_with_a_digit(change: [u8]) {
