@@ -1,6 +1,7 @@
 // Shows one mode in each of its forms.
 
 import ./effects
+import ./grammar
 import ./listing
 import ./modes { Mode }
 import ./syntax
@@ -23,6 +24,23 @@ pub fn all_forms(text: Str) -> Text {
 }
 
 fn read_mode(text: Str) -> Mode {
+  claim if (modes.octal_mode(text) else modes.from_listing(text)) is some(mode) {
+    succeeds and result == mode
+  }
+
+  // Anything but a listing is taken just if it's a change that leaves all files with the same mode.
+  claim if listing.read_mode_field(text) is none {
+    if grammar.meaning(text) is some(chain) {
+      if succeeds {
+        effects.always_leaves(chain, result)
+      } else {
+        every mode: Mode { not effects.always_leaves(chain, mode) }
+      }
+    } else {
+      fails
+    }
+  }
+
   // The listing form comes first, since -rw-r--r-- is a valid change too.
   if listing.read_mode_field(text) is some(field) { return field.mode }
 
