@@ -51,7 +51,8 @@ pub fn parse(text: Str) -> List<Entry> {
     // `ls -lR` puts a heading and a total above the files of each folder.
     if line.strip_suffix(":") is some(heading)
         and lines.get(at + 1) is some(next)
-        and is_total(next) {
+        and is_total(next)
+        and not starts_like_ls(line) {
       folder = heading.trim_suffix("/") + "/"
       continue
     }
@@ -67,6 +68,11 @@ pub fn parse(text: Str) -> List<Entry> {
 fn is_total(line: Str) -> Bool {
   (word, rest) = next_word(line)
   word == "total" and starts_with_digit(rest) and not rest.trim().has(' ')
+}
+
+// Whether the first word is a kind and a mode, as in drwxr-xr-x.
+fn starts_like_ls(line: Str) -> Bool {
+  read_mode_field(next_word(line).0) is some(field) and field.kind is not none
 }
 
 fn read_entry(line: Str, folder: Str) -> Entry {

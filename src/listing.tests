@@ -60,3 +60,32 @@ test "whatever follows a mode, the mode is read and the name is the end of the l
   [entry] = parse(line) else panic("expected one entry")
   expect entry.kind == :directory and entry.mode == 0o2755 and line.ends_with(entry.name)
 }
+
+table Layout | details: Str {
+  bare       | ""
+  english    | "1 ann staff 837 Jan  6 05:58 "
+  british    | "12 ann domain users 1.2M  6 Jan  2024 "
+  iso        | "1 root root 1, 3 2027-01-06 05:58 "
+  full_iso   | "1 7 2027-01-06 05:58:49.000000000 +0000 "
+}
+
+// Each of these could be taken for some other part of a listing.
+const odd_names: List<Text> = ["a", "b:", "total 5", "644 c", "-rw-r--r--", "Jan 6 2020", "d -> e/"]
+
+data Line { kind: Kind, mode: Mode, layout: Layout, name: u8, is_after_a_total: Bool }
+
+test "each line of ls gives one entry, with its own kind and mode" (lines: List<Line>) {
+  var text = "", wanted = List<Entry>()
+  for line in lines {
+    name = odd_names[Int(line.name) % odd_names.size]
+    if line.is_after_a_total { text.add("total 8\n") }
+    text.add("{line.kind.letter}{modes.to_listing(line.mode)} {line.layout.details}{name}\n")
+    wanted.push(Entry { name, kind: line.kind, mode: line.mode })
+  }
+
+  expect parse(text) == wanted
+}
+
+test "a file whose name ends with a colon isn't a heading, even just above a total" {
+  expect names_in(["-rw-r--r-- 1 ann ann 0 Jan  6 06:35 x:", "total 0", "644 y"]) == ["x:", "y"]
+}
