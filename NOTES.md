@@ -31,7 +31,8 @@
   target is listed too. Devices, pipes and sockets change as regular files do.
 - Each line of a listing stands alone, even if a name is repeated or two names are hard links.
 - Blank lines and the `total` lines of `ls` are skipped. A heading from `ls -lR` is put in front of
-  the names below it. Any other line without a mode and a name is an error.
+  the names below it. Any other line without a mode and a name is an error. So is a line from `ls -ls`
+  or `ls -li`, which has a number in front of the mode.
 - If the date in an `ls -l` line is neither English nor ISO, all that follows the mode is shown as the
   name.
 - Control characters and bytes that aren't UTF-8 in a name are shown as U+FFFD.

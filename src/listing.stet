@@ -80,6 +80,11 @@ fn read_entry(line: Str, folder: Str) -> Entry {
   field = read_mode_field(first) else fail Problem.no_mode
   if rest.is_blank() { fail Problem.no_name }
 
+  // `ls -ls` and `ls -li` put a number in front of the mode, which could pass for an octal one.
+  if field.kind is none and starts_like_ls(rest) and after_details(next_word(rest).1) is not none {
+    fail Problem.no_mode
+  }
+
   // Only the name that's shown depends on finding the date, so an unknown layout does no harm.
   name = after_details(rest) else rest.trim_start()
   kind: Kind = field.kind else (if name.ends_with("/") { :directory } else { :file })

@@ -89,3 +89,9 @@ test "each line of ls gives one entry, with its own kind and mode" (lines: List<
 test "a file whose name ends with a colon isn't a heading, even just above a total" {
   expect names_in(["-rw-r--r-- 1 ann ann 0 Jan  6 06:35 x:", "total 0", "644 y"]) == ["x:", "y"]
 }
+
+test "a count of blocks or an inode in front of a line of ls isn't taken for its mode" {
+  line = "{each("4", "8", "1234")} drwxr-xr-x 2 ann ann 4096 Jan  6 06:35 a"
+  expect parse(line) fails BadLine { number: 1, problem: :no_mode }
+  expect parse("644 -rw-r--r--") == [Entry { name: "-rw-r--r--", kind: :file, mode: 0o644 }]
+}
