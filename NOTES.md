@@ -36,4 +36,6 @@
 - If the date in an `ls -l` line is neither English nor ISO, all that follows the mode is shown as the
   name.
 - Control characters and bytes that aren't UTF-8 in a name are shown as U+FFFD.
+- The lines that explain one operator happen at once. In them, "now" and "already" mean just before
+  that operator, and after any that came before it.
 - `explain` leaves out the collapsed expression if there's only one clause.

@@ -7,7 +7,7 @@ import ./syntax { Clause }
 const capital_x_note =
   "(conditional execute is only for directories, and files that already have an execute bit)"
 
-// Returns one or more lines, in the order that the clause acts.
+// Returns one or more lines, in the order that the clause acts. One action's lines happen at once.
 pub fn explain(clause: Clause, mask: Mask) -> List<Text> {
   match clause.form {
     :octal(mode) => digit_lines(:set, mode) + clearing_lines(~mode & all_bits, "except")
