@@ -78,6 +78,7 @@ pub fn collapse(chain: [Action], masks: Masks) -> List<Action> {
   claim are_equivalent(result, chain, masks)
   claim has_nothing_useless(result, masks)
   claim result.size <= chain.size
+  claim terminates
 
   // The search is cubic in the length of what it's given. Taking one action at a time keeps that
   // short, however long the chain is.
@@ -90,7 +91,11 @@ pub fn collapse(chain: [Action], masks: Masks) -> List<Action> {
     if not have_same_effect(longer, kept, masks) { kept = drop_useless(longer, masks) }
   }
 
-  while tidied(kept, masks) is some(tidier) { kept = drop_useless(tidier, masks) }
+  while tidied(kept, masks) is some(tidier) {
+    decreases (kept.size, letter_count(kept))
+
+    kept = drop_useless(tidier, masks)
+  }
 
   kept
 }
@@ -98,10 +103,15 @@ pub fn collapse(chain: [Action], masks: Masks) -> List<Action> {
 fn drop_useless(chain: [Action], masks: Masks) -> List<Action> {
   claim are_equivalent(result, chain, masks)
   claim has_nothing_useless(result, masks)
-  claim result.size <= chain.size
+  claim result.size < chain.size or result == chain
 
   var kept = copy chain
-  while without_a_useless_run(kept, masks) is some(shorter) { kept = shorter }
+  while without_a_useless_run(kept, masks) is some(shorter) {
+    invariant kept.size < chain.size or kept == chain
+    decreases kept.size
+
+    kept = shorter
+  }
 
   kept
 }
@@ -123,11 +133,15 @@ fn without_a_useless_run(chain: [Action], masks: Masks) -> List<Action>? {
   none
 }
 
+spec fn letter_count(chain: [Action]) -> Int { chain.sum(action => rewrites.letter_count(action)) }
+
 // Returns `chain` with two actions merged or a letter left out, if that can be done. The rewrites
 // are only proposals, and each is checked here.
 fn tidied(chain: [Action], masks: Masks) -> List<Action>? {
   claim if result is some(tidier) {
-    are_equivalent(tidier, chain, masks) and tidier.size <= chain.size
+    are_equivalent(tidier, chain, masks)
+      and tidier.size <= chain.size
+      and (tidier.size < chain.size or letter_count(tidier) < letter_count(chain))
   }
 
   for first in 0..chain.size {

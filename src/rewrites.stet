@@ -22,8 +22,36 @@ pub fn merges(first: Action, second: Action) -> List<Action> {
   }
 }
 
+// How many classes and permissions an action names.
+pub spec fn letter_count(action: Action) -> Int {
+  claim result >= 0
+
+  match action {
+    :letters(who, _, letters) => class_count(who) + permission_count(letters)
+    :like(who, _, _) => class_count(who)
+    :digits(_, _) => 0
+  }
+}
+
+spec fn one_if(condition: Bool) -> Int {
+  if condition { 1 } else { 0 }
+}
+
+spec fn class_count(who: Who) -> Int { one_if(who.owner) + one_if(who.group) + one_if(who.others) }
+
+spec fn permission_count(letters: Letters) -> Int {
+  one_if(letters.read)
+    + one_if(letters.write)
+    + one_if(letters.execute)
+    + one_if(letters.capital_x)
+    + one_if(letters.set_id)
+    + one_if(letters.sticky)
+}
+
 // `action`, each time with one letter left out.
 pub fn trims(action: Action) -> List<Action> {
+  claim every trimmed in result { letter_count(trimmed) < letter_count(action) }
+
   match action {
     :letters(who, operator, letters) => with_one_letter_less(letters)
         .map(fewer => Action.letters(who, operator, fewer))
@@ -47,6 +75,8 @@ fn without(a: Letters, b: Letters) -> Letters {
 }
 
 fn with_one_letter_less(letters: Letters) -> List<Letters> {
+  claim every fewer in result { permission_count(fewer) < permission_count(letters) }
+
   [
     Letters { ..letters, read: false },
     Letters { ..letters, write: false },
@@ -60,6 +90,8 @@ fn with_one_letter_less(letters: Letters) -> List<Letters> {
 // All three classes are left together, since `a` is shorter than any two. The last class stays too,
 // since naming none would bring in the mask.
 fn with_one_class_less(who: Who) -> List<Who> {
+  claim every fewer in result { class_count(fewer) < class_count(who) }
+
   if who.is_everyone() { return [] }
 
   [Who { ..who, owner: false }, Who { ..who, group: false }, Who { ..who, others: false }].filter(
