@@ -76,6 +76,7 @@ fn check_words(change: Str, mask: Mask, starts: [Mode] = samples) {
 
   is_masked = change[0] is '+' | '-' | '=' and not change.bytes.any(byte => byte.is_digit())
   expect reading.held_back == if is_masked { mask } else { 0 }
+  expect reading.deeds.all(deed => (deed.bits & reading.cleared_on_files) == 0)
   expect reading.says_nothing_changes == reading.deeds.is_empty()
   expect reading.defines_conditional == reading.deeds.any(deed => deed.is_conditional)
 }
