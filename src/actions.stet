@@ -151,6 +151,73 @@ pub fn apply_all(chain: [Action], mode: Mode, context: Context) -> Mode {
   current
 }
 
+// chmod's rules, for one of the twelve bits. It shares no helper with `apply`, so keep them apart.
+pub spec fn is_set_after(action: Action, bit: Mode, mode: Mode, context: Context) -> Bool {
+  was_set = (mode & bit) != 0
+  match action {
+    :digits(operator, _) => is_set_by(operator, was_set, asks_for(action, bit, mode, context))
+    :letters(who, operator, _) | :like(who, operator, _) => {
+      names_none = who == Who {}
+      is_named = (who.owner and (bit & 0o4700) != 0)
+        or (who.group and (bit & 0o2070) != 0)
+        or (who.others and (bit & 0o1007) != 0)
+      if not is_named and not names_none { return was_set }
+      if operator is :set and was_set and context.is_directory and (bit & 0o6000) != 0 {
+        return true
+      }
+
+      is_masked = names_none and (context.mask & bit) != 0
+      is_set_by(operator, was_set, asks_for(action, bit, mode, context) and not is_masked)
+    }
+  }
+}
+
+spec fn is_set_by(operator: Operator, was_set: Bool, is_asked: Bool) -> Bool {
+  match operator {
+    :add => was_set or is_asked
+    :remove => was_set and not is_asked
+    :set => is_asked
+  }
+}
+
+// Whether what follows the operator stands for `bit`.
+spec fn asks_for(action: Action, bit: Mode, mode: Mode, context: Context) -> Bool {
+  match action {
+    :digits(_, bits) => (bits & bit) != 0
+    :letters(_, _, letters) => match bit {
+      0o400 | 0o040 | 0o004 => letters.read
+      0o200 | 0o020 | 0o002 => letters.write
+      0o100 | 0o010 | 0o001 =>
+        letters.execute or (letters.capital_x and (context.is_directory or (mode & 0o111) != 0))
+      0o4000 | 0o2000 => letters.set_id
+      else => letters.sticky
+    }
+    :like(_, _, source) => {
+      digit = match source {
+        :owner => mode >> 6
+        :group => mode >> 3
+        :others => mode
+      }
+
+      match bit {
+        0o400 | 0o040 | 0o004 => (digit & 4) != 0
+        0o200 | 0o020 | 0o002 => (digit & 2) != 0
+        0o100 | 0o010 | 0o001 => (digit & 1) != 0
+        else => false
+      }
+    }
+  }
+}
+
+// An action sets or clears each bit just as those rules say.
+pub proof fn every_bit_follows_the_rules(action: Action, bit: Mode, mode: Mode, context: Context) {
+  require bit is 0o4000 | 0o2000 | 0o1000 | 0o400 | 0o200 | 0o100 | 0o40 | 0o20 | 0o10 | 4 | 2 | 1
+
+  claim ((apply(action, mode, context) & bit) != 0) == is_set_after(action, bit, mode, context) by {
+    cases action
+  }
+}
+
 // X is x on a directory or a file with an execute bit, and nothing on any other file.
 pub proof fn capital_x_is_conditional(
   who: Who,
