@@ -2,6 +2,7 @@
 """Compares the built program with GNU chmod, on real files in the script's own empty folder."""
 import os
 import random
+import stat
 import subprocess
 import sys
 
@@ -62,8 +63,20 @@ def after_chmod(before, changes, mask):
 def predicted(listing, changes, mask):
     report = output(PROGRAM, "explain", "--umask", f"{mask:o}", "--listing", "-", "--", *changes,
                     input=listing)
-    rows = [line.split() for line in report.split("Name\n")[1].splitlines()[:-2]]
-    return {row[5]: int(row[3], 8) for row in rows}
+    *rows, _, summary = report.split("Name\n")[1].splitlines()
+    return {row.split()[5]: row.split()[:5] for row in rows}, summary
+
+
+def both_forms(name, mode):
+    return [f"{mode:04o}", stat.filemode(mode | (stat.S_IFDIR if name.endswith("/") else stat.S_IFREG))]
+
+
+def table_of(before, after):
+    """The rows by name, and the summary, that `predicted` should give."""
+    rows = {name: both_forms(name, mode) + ["==" if after[name] == mode else "->"]
+            + both_forms(name, after[name]) for name, mode in before.items()}
+    changed = sum(after[name] != mode for name, mode in before.items())
+    return rows, f"{changed:,} of {len(before):,} modes would change."
 
 
 def check_chain(before, changes):
@@ -74,7 +87,7 @@ def check_chain(before, changes):
     assert modes_now(before) == before, f"{case}: a real file was touched"
 
     wanted = after_chmod(before, changes, mask)
-    assert shown == wanted, f"{case}: the modes shown aren't chmod's"
+    assert shown == table_of(before, wanted), f"{case}: the modes shown aren't chmod's"
     for options in [[], ["--umask", f"{mask:o}"]]:
         expression = output(PROGRAM, "collapse", *options, "--", *changes).strip()
         assert after_chmod(before, [expression], mask) == wanted, f"{case}: {expression} differs"
