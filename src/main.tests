@@ -45,6 +45,9 @@ test "a wrong change or mask is refused" with scenarios {
     expect run_command("collapse u+x g+rq") == refuses(
       "can't read the change \"g+rq\" at q: after +, - or = come letters from rwxXst, or just one of u, g and o"
     )
+    expect run_command("collapse u+x,") == refuses(
+      "can't read the change \"u+x,\" at its end: expected u, g, o or a, and then +, - or ="
+    )
     expect run_command("collapse u+x --umask {each("1000", "8", "u=r")}").exit_code == 2
   })
 }
