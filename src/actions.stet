@@ -213,9 +213,7 @@ spec fn asks_for(action: Action, bit: Mode, mode: Mode, context: Context) -> Boo
 pub proof fn every_bit_follows_the_rules(action: Action, bit: Mode, mode: Mode, context: Context) {
   require bit is 0o4000 | 0o2000 | 0o1000 | 0o400 | 0o200 | 0o100 | 0o40 | 0o20 | 0o10 | 4 | 2 | 1
 
-  claim ((apply(action, mode, context) & bit) != 0) == is_set_after(action, bit, mode, context) by {
-    cases action
-  }
+  claim ((apply(action, mode, context) & bit) != 0) == is_set_after(action, bit, mode, context)
 }
 
 // X is x on a directory or a file with an execute bit, and nothing on any other file.

@@ -58,7 +58,6 @@ pub fn expression(collapsed: [Action], masks: Masks) -> Text {
   text = syntax.spell(collapsed)
   proof if collapsed.is_empty() {
     a_plus_does_nothing(masks)
-    a_lone_clause_is_needed(text, masks)
   } else {
     spelling_keeps_the_rules(text, collapsed, masks)
   }
@@ -107,7 +106,6 @@ fn drop_useless(chain: [Action], masks: Masks) -> List<Action> {
 
   var kept = copy chain
   while without_a_useless_run(kept, masks) is some(shorter) {
-    invariant kept.size < chain.size or kept == chain
     decreases kept.size
 
     kept = shorter

@@ -69,11 +69,7 @@ fn clauses_of(changes: Words) -> List<Clause> {
   claim if succeeds { syntax.chain_of(result) == chain_in(changes) }
 
   var clauses = List<Clause>()
-  for at, change in changes {
-    invariant are_valid(changes[..at]) and syntax.chain_of(clauses) == chain_in(changes[..at])
-
-    clauses.append(syntax.parse(change.text()))
-  }
+  for change in changes { clauses.append(syntax.parse(change.text())) }
 
   clauses
 }

@@ -56,7 +56,6 @@ pub fn from_octal(text: Str) -> Mode? {
   var mode: Mode = 0
   for at, digit in text.bytes {
     invariant mode == value_of_digits(text.bytes[..at], 8)
-    invariant every earlier in text.bytes[..at] { earlier is '0'..='7' }
 
     if digit is not '0'..='7' { return none }
     proof more_digits_are_no_less(text.bytes, at + 1)

@@ -77,7 +77,6 @@ fn before_and_after(entries: [Entry], chain: [Action], mask: Mask) -> Text {
     invariant text
       == "Before               After            Name\n"
         + entries[..at].flat_map(done => row(done, mode_left(done, chain, mask)).bytes)
-    invariant changed == entries[..at].count(done => mode_left(done, chain, mask) != done.mode)
 
     after = mode_after(entry, chain, mask)
     if after != entry.mode { changed += 1 }

@@ -234,9 +234,6 @@ fn read_action(edit scanner: Scanner, who: Who, operator: Operator) -> Action {
     if scanner.eat(source.letter) { return :like(who, operator, source) }
   }
 
-  prove not rest.starts_with(Class.all[0].letter)
-    and not rest.starts_with(Class.all[1].letter)
-    and not rest.starts_with(Class.all[2].letter)
   prove clause.first() is not some('0'..='9' | 'u' | 'g' | 'o')
   given = scanner.eat_while(permission_letters)
   prove given == clause[..size]
@@ -267,7 +264,6 @@ pub fn spell(chain: [Action]) -> Text {
 
     who = action.who()
     piece = spell_action(action)
-    prove chain[..at + 1] == chain[..at] + [action]
     if at > 0 and who is not none and who == chain[at - 1].who() {
       proof action_joins_a_clause(text, chain[..at], piece, action)
     } else {

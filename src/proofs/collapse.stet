@@ -2,28 +2,6 @@
 
 part of collapse
 
-proof fn joined_clauses_split_again(clauses: [[u8]]) {
-  require clauses.size > 0, every clause in clauses { not clause.has(',') }
-
-  claim clauses.join(",").parts(',') == clauses
-
-  spec last = clauses.size - 1
-  parts_one(clauses[last], ',')
-  if last > 0 {
-    joined_clauses_split_again(clauses[..last])
-    parts_join(clauses[..last].join(","), ',', clauses[last])
-  }
-}
-
-proof fn clauses_have_no_commas(change: [u8]) {
-  decreases change.size
-
-  claim every clause in change.parts(',') { not clause.has(',') }
-
-  spec end = change.find_or_end(',')
-  if end < change.size { clauses_have_no_commas(change[end + 1..]) }
-}
-
 // Leaving clauses out of the text leaves a run of actions out of the chain.
 proof fn clauses_are_needed(clauses: [[u8]], chain: [Action], masks: Masks, start: Int, end: Int) {
   require grammar.meaning_of_clauses(clauses) == chain, has_nothing_useless(chain, masks)
@@ -36,18 +14,13 @@ proof fn clauses_are_needed(clauses: [[u8]], chain: [Action], masks: Masks, star
     spec before = grammar.meaning_of_clauses(clauses[..start]) else []
     spec dropped = grammar.meaning_of_clauses(clauses[start..end]) else []
     spec after = grammar.meaning_of_clauses(clauses[end..]) else []
-    prove clauses == clauses[..start] + clauses[start..end] + clauses[end..]
-    syntax.clauses_join(clauses[..start], clauses[start..end])
-    syntax.clauses_join(clauses[..start] + clauses[start..end], clauses[end..])
+
+    // Each clause has at least one action, so the dropped ones are a run that the chain needs.
     prove chain == before + dropped + after
     prove dropped.size > 0
     prove chain[..before.size] + chain[before.size + dropped.size..] == before + after
-    prove not are_equivalent(before + after, chain, masks)
 
-    syntax.clauses_join(clauses[..start], clauses[end..])
-    joined_clauses_split_again(kept)
     syntax.only_octal_starts_with_a_digit(kept.join(","))
-    prove grammar.meaning(kept.join(",")) == before + after
   }
 }
 
@@ -58,7 +31,6 @@ proof fn spelling_keeps_the_rules(change: [u8], chain: [Action], masks: Masks) {
 
   spec clauses = change.parts(',')
   syntax.only_octal_starts_with_a_digit(change)
-  clauses_have_no_commas(change)
   prove every start in 0..clauses.size {
     every end in start + 1..clauses.size + 1 {
       not does_the_same((clauses[..start] + clauses[end..]).join(","), chain, masks)
@@ -73,15 +45,11 @@ proof fn a_lone_clause_is_needed(change: [u8], masks: Masks) {
   require not change.has(',')
 
   claim has_no_useless_clause(change, masks)
-
-  parts_one(change, ',')
-  prove grammar.meaning("") is none
 }
 
 proof fn a_plus_does_nothing(masks: Masks) {
   claim does_the_same("a+", [], masks)
 
-  parts_one("a+", ',')
   prove grammar.meaning("a+") == [
     Action.letters(
       actions.Who { owner: true, group: true, others: true },

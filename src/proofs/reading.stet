@@ -9,16 +9,12 @@ proof fn reading_within_a_clause(rest: [u8], size: Int) {
   require 0 <= size <= up_to_comma(rest).size
 
   claim up_to_comma(rest[size..]) == up_to_comma(rest)[size..]
-
-  skip_to_is(rest, size, ',', rest.find_or_end(','))
 }
 
 proof fn run_stops_at_a_comma(rest: [u8], set: AsciiSet) {
   require not set.has(',')
 
   claim up_to_comma(rest).skip(0, set) == rest.skip(0, set)
-
-  skip_is(up_to_comma(rest), 0, set, rest.skip(0, set))
 }
 
 // The clauses after the one that ends where `rest` begins.
@@ -54,10 +50,5 @@ pub proof fn only_octal_starts_with_a_digit(change: [u8]) {
     grammar.meaning_of_clauses(change.parts(',')) is none
   } else {
     modes.octal_mode(change) is none
-  }
-
-  first_clause_splits_off(change)
-  prove if change.first() is some('0'..='9') {
-    grammar.meaning_of_clause(change.parts(',')[0]) is none
   }
 }

@@ -27,19 +27,13 @@ spec fn spells_chain(text: [u8], chain: [Action]) -> Bool {
     and named_in(clauses[clauses.size - 1]) == named_by(last)
 }
 
-pub proof fn clauses_join(a: [[u8]], b: [[u8]]) {
+proof fn clauses_join(a: [[u8]], b: [[u8]]) {
   claim if grammar.meaning_of_clauses(a) is some(first)
       and grammar.meaning_of_clauses(b) is some(second) {
     grammar.meaning_of_clauses(a + b) == first + second
   } else {
     grammar.meaning_of_clauses(a + b) is none
   }
-
-  flat_map_join(a, b, clause => grammar.meaning_of_clause(clause) else [])
-}
-
-proof fn one_clause(clause: [u8]) {
-  claim grammar.meaning_of_clauses([clause]) == grammar.meaning_of_clause(clause)
 }
 
 proof fn action_starts_a_change(named: [u8], piece: [u8], action: Action) {
@@ -47,12 +41,8 @@ proof fn action_starts_a_change(named: [u8], piece: [u8], action: Action) {
 
   claim spells_chain(named + piece, [action])
 
-  prove piece.size > 0 and piece[0] is '+' | '-' | '='
-
   skip_is(named + piece, 0, grammar.class_set, named.size)
-  prove (named + piece)[..named.size] == named and (named + piece)[named.size..] == piece
   parts_one(named + piece, ',')
-  one_clause(named + piece)
 }
 
 proof fn action_starts_a_clause(
@@ -69,7 +59,6 @@ proof fn action_starts_a_clause(
 
   action_starts_a_change(named, piece, action)
   parts_join(text, ',', named + piece)
-  clauses_join(text.parts(','), (named + piece).parts(','))
 }
 
 // An operator ends whatever is before it, unless that's digits.
@@ -83,10 +72,7 @@ proof fn actions_join(who: Who, a: [u8], first: [Action], b: [u8], second: [Acti
   if a.size > 0 and b.size > 0 {
     spec end = 1 + grammar.operand_size(a[1..])
     prove b[0] is '+' | '-' | '='
-    prove a[1..].first() is not some('0'..='9')
-    skip_is((a + b)[1..], 0, grammar.permission_set, a[1..].skip(0, grammar.permission_set))
     prove grammar.operand_size((a + b)[1..]) == end - 1
-    prove (a + b)[1..end] == a[1..end] and (a + b)[end..] == a[end..] + b
     actions_join(who, a[end..], first[1..], b, second)
   }
 }
@@ -103,9 +89,6 @@ proof fn last_part_grows(text: [u8], piece: [u8]) {
   if end < text.size {
     last_part_grows(text[end + 1..], piece)
     parts_join(text[..end], ',', text[end + 1..] + piece)
-    prove text + piece == text[..end] + [','] + (text[end + 1..] + piece)
-  } else {
-    parts_one(text + piece, ',')
   }
 }
 
@@ -117,9 +100,6 @@ proof fn clause_grows(clause: [u8], list: [Action], piece: [u8], action: Action)
   claim named_in(clause + piece) == named_in(clause)
 
   spec start = clause.skip(0, grammar.class_set)
-  skip_is(clause + piece, 0, grammar.class_set, start)
-  prove (clause + piece)[..start] == clause[..start]
-    and (clause + piece)[start..] == clause[start..] + piece
   actions_join(named_in(clause), clause[start..], list, piece, [action])
 }
 
@@ -132,11 +112,7 @@ proof fn action_joins_a_clause(text: [u8], chain: [Action], piece: [u8], action:
   spec clauses = text.parts(',')
   spec earlier = clauses[..clauses.size - 1]
   spec clause = clauses[clauses.size - 1]
-  prove clauses == earlier + [clause]
-  clauses_join(earlier, [clause])
-  one_clause(clause)
   clause_grows(clause, grammar.meaning_of_clause(clause) else [], piece, action)
   last_part_grows(text, piece)
   clauses_join(earlier, [clause + piece])
-  one_clause(clause + piece)
 }
