@@ -20,6 +20,8 @@
 6. A symbolic clause that names classes leaves the others alone. One that names none never grants
    what the creation mask holds back.
 7. My real files are never touched.
+8. An explanation names just the classes and permissions that its clause acts on.
+9. `translate` shows a symbolic mode as a number only if every regular file would end up with it.
 
 ## Other rules
 - `-rw-r--r--` is both a listing and a valid change. `translate` reads it as a listing. `explain` and

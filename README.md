@@ -60,32 +60,71 @@ The expression has the chain's effect on every file and directory, under every c
 `--umask` it only has to hold under that mask, so more may go. It's written in octal if an octal mode
 does the same, and as `a+` if the chain does nothing. It isn't always the shortest there is.
 
+If the expression begins with `-`, write `chmod -- EXPRESSION`. Without the `--`, GNU chmod leaves the
+same modes, but exits with 1 whenever the mask has made a difference.
+
 The exit code is 0 for success, 2 for a wrong argument or listing, and 3 if output was lost. After a
 wrong argument or listing, nothing goes to standard output.
 
 ## What's proved
 
+Modes:
 - All 4,096 modes read back unchanged from their octal digits, and from their nine listing letters.
+  The digits are the mode in base 8.
+- `translate` takes a symbolic mode if, and only if, it leaves every regular file with the same mode
+  under every mask, and reads it as that mode.
+
+Changes:
+- A change is accepted if, and only if, it fits the grammar in src/grammar.stet, and it's read as
+  that grammar says.
+- Each operator sets or clears each of the twelve bits as chmod's rules say. Those are written out
+  in src/actions.stet, as `is_set_after`.
 - A capital X acts as x on a directory or a file with an execute bit, and as nothing on any other
   file. A file with no execute bit gets none from any chain, unless a small x or a digit asks for one.
 - A symbolic clause that names classes leaves the others alone. One that names none grants nothing
   that's in the creation mask.
 - An octal change of up to four digits leaves just that mode, except that a directory also keeps its
   set-user-ID and set-group-ID bits.
-- A collapsed chain has the same effect as the original, on every mode, for files and directories,
-  under every mask or the one given. So does an octal mode that's written in its place.
-- No clause, nor any run of neighboring clauses, can be left out of a collapsed chain without changing
-  its effect.
 
-Those about changes begin once a change has been read, and end before it's written as text.
+Collapsing:
+- `collapse` refuses no valid changes, and its search always ends.
+- The text that it prints is a valid change, with the same effect as the changes that it was given:
+  on every mode, for files and directories, under every mask or the one given.
+- No clause, nor any run of neighboring clauses, can be deleted from that text and leave a change
+  with the same effect. A chain that does nothing is written as `a+`.
+
+The before-and-after table:
+- It has one row for each entry that was read from the listing, in order, and no name can add a line.
+- A row shows, in octal and in letters, the entry's mode and the one that the changes as given would
+  leave. That's under the mask on the report's first line, which is the one given, or else 022.
+- The arrow is `==` just where those two are equal, and the count at the end is of the other rows.
+
+The program only reads files, and runs no other program.
+
+### Where the proofs stop
+
+- They start once the command line has been split into changes and options, and the listing into
+  entries. They end at the text that main is about to print.
+- They go by this project's own statement of chmod's grammar and rules. That those are GNU's is only
+  tested.
+- They don't rule out a panic, such as for lack of memory, and set no limit on time.
 
 ## What's only tested
 
-- That the modes after a change are the ones that GNU chmod leaves, that the two accept the same
-  changes, and that chmod does the same with a printed expression as with its chain.
-  test/against_chmod.py compares them on real files.
-- Reading and writing changes, the symbolic form of a mode, reading listings, and the wording and
-  layout of what's printed.
-- That collapsing ends, and which clauses it merges. test/size.sh runs 50,000 clauses on 500,000 files.
+- That the table is what GNU chmod leaves, that the two accept the same changes, and that chmod does
+  the same with a printed expression as with its chain, and needs each of its clauses.
+  test/against_chmod.py compares them on real files, and is skipped where chmod isn't GNU's.
+- That an explanation is true. A test reads its English, does what it says, and compares the mode.
+  It tries every symbolic action, under all 512 masks if it names no class, and every octal one,
+  each on eight modes as a file and as a directory.
+- That `explain` shows the same expression as `collapse`.
+- Reading a listing: each line's kind, mode and name. So is reading a mode with a kind in front, such
+  as `drwxr-xr-x`, in `translate`.
+- The line that `translate` prints, for all 4,096 modes.
+- Reading the options, the messages and exit codes, and the rest of the layout.
+- Which clauses are merged, and speed. test/size.sh runs 50,000 clauses on 500,000 files.
 
-package.stet lets the program read only the listing and write no file, which is enforced as it runs.
+## What's checked as it runs
+
+package.stet lets the program read only the listing, and write no file. Indexes and sums that the
+compiler hasn't proved safe are checked too, and a failed check stops the program.
