@@ -4,6 +4,7 @@ set -eu
 
 # 50,000 clauses, in 500 changes.
 awk 'BEGIN {
+  srand(2755)
   split("u g o ug go a", who); split("+ - + - =", operator); split("r w x X s t rw rX u g o", what)
   for (n = 1; n <= 50000; n++)
     printf "%s%s%s%s", who[1 + int(rand() * 8)], operator[1 + int(rand() * 5)],
