@@ -95,3 +95,13 @@ test "a count of blocks or an inode in front of a line of ls isn't taken for its
   expect parse(line) fails BadLine { number: 1, problem: :no_mode }
   expect parse("644 -rw-r--r--") == [Entry { name: "-rw-r--r--", kind: :file, mode: 0o644 }]
 }
+
+test "nor is it taken for the mode if the date is unknown, or if there are two numbers" {
+  line = each(
+    "4 drwxr-xr-x 2 ann ann 4096 janv.  6 06:35 a",
+    "  12  4 drwxr-xr-x   2 ann ann 4096 Jan  6 06:35 ./a",
+    "755 drwxr-xr-x a",
+  )
+
+  expect parse(line) fails BadLine { number: 1, .. }
+}
