@@ -105,3 +105,18 @@ test "nor is it taken for the mode if the date is unknown, or if there are two n
 
   expect parse(line) fails BadLine { number: 1, .. }
 }
+
+// `details` stands for any layout, known or not.
+test "a line of ls with numbers in front is refused, whatever they are and whatever follows" (
+  first: Mode,
+  more: List<u16>,
+  line: Line,
+  details: Text,
+) {
+  numbers = first.to_radix(8) + more.map(number => " {number}").join("") + each(" ", "  4.0K ")
+  rest = each(line.layout.details, details.replace("\n", " "))
+  expect parse("{numbers}{line.kind.letter}{modes.to_listing(line.mode)} {rest}z") fails BadLine {
+    number: 1,
+    ..,
+  }
+}
