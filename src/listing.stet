@@ -36,6 +36,7 @@ pub data BadLine { number: Int, problem: Problem }
 pub table Problem | message: LogLine {
   no_mode         | "expected a mode first, such as 644 or -rw-r--r--"
   no_name         | "expected a file's name after the mode"
+  number_first    | "there's a number in front of the mode, as from ls -s or ls -i. Leave it out"
 }
 
 pub BadLine is Shown {
@@ -75,15 +76,22 @@ fn starts_like_ls(line: Str) -> Bool {
   read_mode_field(next_word(line).0) is some(field) and field.kind is not none
 }
 
+// `ls -ls`, `ls -li` and `find -ls` put numbers in front of the mode, and the first could pass for
+// an octal one. If nothing follows, as in "644 -rw-r--r--", the letters are a file's name.
+fn has_number_before_mode(line: Str) -> Bool {
+  var rest = line.trim_start()
+  if not starts_with_digit(rest) { return false }
+  while starts_with_digit(rest) { rest = next_word(rest).1.trim_start() }
+
+  starts_like_ls(rest) and not next_word(rest).1.is_blank()
+}
+
 fn read_entry(line: Str, folder: Str) -> Entry {
+  if has_number_before_mode(line) { fail Problem.number_first }
+
   (first, rest) = next_word(line)
   field = read_mode_field(first) else fail Problem.no_mode
   if rest.is_blank() { fail Problem.no_name }
-
-  // `ls -ls` and `ls -li` put a number in front of the mode, which could pass for an octal one.
-  if field.kind is none and starts_like_ls(rest) and after_details(next_word(rest).1) is not none {
-    fail Problem.no_mode
-  }
 
   // Only the name that's shown depends on finding the date, so an unknown layout does no harm.
   name = after_details(rest) else rest.trim_start()

@@ -92,7 +92,7 @@ test "a file whose name ends with a colon isn't a heading, even just above a tot
 
 test "a count of blocks or an inode in front of a line of ls isn't taken for its mode" {
   line = "{each("4", "8", "1234")} drwxr-xr-x 2 ann ann 4096 Jan  6 06:35 a"
-  expect parse(line) fails BadLine { number: 1, problem: :no_mode }
+  expect parse(line) fails BadLine { number: 1, problem: :number_first }
   expect parse("644 -rw-r--r--") == [Entry { name: "-rw-r--r--", kind: :file, mode: 0o644 }]
 }
 
@@ -103,7 +103,7 @@ test "nor is it taken for the mode if the date is unknown, or if there are two n
     "755 drwxr-xr-x a",
   )
 
-  expect parse(line) fails BadLine { number: 1, .. }
+  expect parse(line) fails BadLine { number: 1, problem: :number_first }
 }
 
 // `details` stands for any layout, known or not.
@@ -115,8 +115,6 @@ test "a line of ls with numbers in front is refused, whatever they are and whate
 ) {
   numbers = first.to_radix(8) + more.map(number => " {number}").join("") + each(" ", "  4.0K ")
   rest = each(line.layout.details, details.replace("\n", " "))
-  expect parse("{numbers}{line.kind.letter}{modes.to_listing(line.mode)} {rest}z") fails BadLine {
-    number: 1,
-    ..,
-  }
+  text = "{numbers}{line.kind.letter}{modes.to_listing(line.mode)} {rest}z"
+  expect parse(text) fails BadLine { number: 1, problem: :number_first }
 }
