@@ -118,3 +118,7 @@ test "a line of ls with numbers in front is refused, whatever they are and whate
   text = "{numbers}{line.kind.letter}{modes.to_listing(line.mode)} {rest}z"
   expect parse(text) fails BadLine { number: 1, problem: :number_first }
 }
+
+test "a blank after a directory's slash doesn't make it a regular file" {
+  expect parse("600 site/ \n") == [Entry { name: "site/", kind: :directory, mode: 0o600 }]
+}
