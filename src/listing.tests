@@ -122,3 +122,25 @@ test "a line of ls with numbers in front is refused, whatever they are and whate
 test "a blank after a directory's slash doesn't make it a regular file" {
   expect parse("600 site/ \n") == [Entry { name: "site/", kind: :directory, mode: 0o600 }]
 }
+
+table Gap | text: Str {
+  space   | " "
+  tab     | "\t"
+}
+
+fn spacing(gaps: [Gap]) -> Text { gaps.map(gap => gap.text).join("") }
+
+test "the blanks around a mode and a name don't change a file's kind or mode" (
+  mode: Mode,
+  is_directory: Bool,
+  before: List<Gap>,
+  between: List<Gap>,
+  after: List<Gap>,
+) {
+  field = each(modes.to_octal(mode), modes.to_listing(mode))
+  name = if is_directory { "a b/" } else { "a/ b" }
+  line = spacing(before) + field + spacing(between) + " " + name + spacing(after)
+  kind: Kind = if is_directory { :directory } else { :file }
+  expect parse(line + each("", "\n", "\r\n")).map(entry => (entry.kind, entry.mode))
+    == [(kind, mode)]
+}
