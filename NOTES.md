@@ -35,6 +35,7 @@
 - Blank lines and the `total` lines of `ls` are skipped. A heading from `ls -lR` is put in front of
   the names below it. Any other line without a mode and a name is an error. So is a line with numbers
   in front of a mode such as `-rw-r--r--`, as from `ls -ls`, `ls -li` or `find -ls`.
+- If a line's mode doesn't say the file's kind, blanks around the name are ignored.
 - If the date in an `ls -l` line is neither English nor ISO, all that follows the mode is shown as the
   name.
 - Control characters and bytes that aren't UTF-8 in a name are shown as U+FFFD.

@@ -95,8 +95,11 @@ fn read_entry(line: Str, folder: Str) -> Entry {
 
   // Only the name that's shown depends on finding the date, so an unknown layout does no harm.
   name = after_details(rest) else rest.trim_start()
-  kind: Kind = field.kind else (if name.ends_with("/") { :directory } else { :file })
-  Entry { name: folder + name, kind, mode: field.mode }
+  if field.kind is some(kind) { return Entry { name: folder + name, kind, mode: field.mode } }
+
+  // A stray blank after the slash can't be seen, so it mustn't decide the kind.
+  kind: Kind = if name.trim_end().ends_with("/") { :directory } else { :file }
+  Entry { name: folder + name.trim_end(), kind, mode: field.mode }
 }
 
 const blanks = ascii_set(" \t")
