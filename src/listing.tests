@@ -144,3 +144,29 @@ test "the blanks around a mode and a name don't change a file's kind or mode" (
   expect parse(line + each("", "\n", "\r\n")).map(entry => (entry.kind, entry.mode))
     == [(kind, mode)]
 }
+
+test "a name that has a number or a date in it is kept whole" {
+  (start, name) = each(
+    ("644 ", "01 Track 5 12 May 2024 live.mp3"),
+    ("644 ", "2024 01 2024-05-06 12:30 backup.tar"),
+    ("-rw-r--r-- 1 ann ann 837 2020-03-04  ", "9:30 meeting"),
+    ("-rw-r--r-- 1 ann ann 837 2027-01-06 05:58:49 ", "tax return"),
+  )
+
+  expect names_in([start + name]) == [name]
+}
+
+test "no part of a date is taken for a part of the name" {
+  details = each(
+    "1 ann staff 837 Jan  6 05:58:49 2027",
+    "1 1000 May 4096 2027-01-06 05:58",
+    "1 ann ann 837 01-06 05:58",
+  )
+
+  expect names_in(["-rw-r--r-- {details} notes"]) == ["notes"]
+}
+
+test "a date in a name doesn't stand in for a date that's unknown" {
+  rest = "1 ann ann 837 janv.  6 05:58 6 May 2024 notes"
+  expect names_in(["-rw-r--r-- {rest}"]) == [rest]
+}
