@@ -170,3 +170,43 @@ test "a date in a name doesn't stand in for a date that's unknown" {
   rest = "1 ann ann 837 janv.  6 05:58 6 May 2024 notes"
   expect names_in(["-rw-r--r-- {rest}"]) == [rest]
 }
+
+// Each of these could be taken for a part of a line of ls.
+const odd_words: List<Text> = ["a", "1", "12", "May", "2024", "12:30", "2024-05-06", "05-06"]
+
+type Picks = List<u8> where it.size > 0
+
+fn odd_name(picks: Picks) -> Text {
+  picks.map(pick => odd_words[Int(pick) % odd_words.size]).join(" ")
+}
+
+test "a line with just an octal mode and a name keeps the whole name" (picks: Picks) {
+  name = odd_name(picks) + each("", " 12 May 6 2024 a")
+  expect names_in(["644 {name}"]) == [name]
+}
+
+test "the whole name and no more is found, with any owners, size and known date" (picks: Picks) {
+  owners = each("", "ann", "ann ann", "0 0", "0 0 0", "1000 May", "Jan 12", "ann domain users")
+  size = each("0", "12", "4096", "1.2M", "1,   3")
+  date = each(
+    "Jan  6 05:58",
+    "Jan 16  2024",
+    " 6 Jan 05:58",
+    "16. Jan 2024",
+    "Jan  6 05:58:49 2027",
+    "01-06 05:58",
+    "2024-01-06 ",
+    "2027-01-06 05:58",
+    "2027-01-06 05:58:49",
+    "2027-01-06 05:58:49.000000000 -0500",
+  )
+
+  name = odd_name(picks)
+  expect names_in(["-rw-r--r-- 1 {owners} {size} {date} {name}"]) == [name]
+}
+
+test "after an unknown date, no name makes a part of the line go missing" (picks: Picks) {
+  date = each("janv.  6 05:58", " 6 janv.  2024", "6. Mär 05:58", "06.01.2027", "1月  6 05:58")
+  rest = "1 {each("ann ann", "0 0")} 837 {date} {odd_name(picks)}{each("", " May 6 2024 a")}"
+  expect names_in(["-rw-r--r-- {rest}"]) == [rest]
+}
