@@ -36,8 +36,9 @@
   the names below it. Any other line without a mode and a name is an error. So is a line with numbers
   in front of a mode such as `-rw-r--r--`, as from `ls -ls`, `ls -li` or `find -ls`.
 - If a line's mode doesn't say the file's kind, blanks around the name are ignored.
-- If the date in an `ls -l` line is neither English nor ISO, all that follows the mode is shown as the
-  name.
+- The dates that are known in an `ls -l` line are English ones, with or without seconds, and those of
+  `--time-style=iso`, `long-iso` and `full-iso`. With any other, all that follows the mode is shown as
+  the name.
 - Control characters and bytes that aren't UTF-8 in a name are shown as U+FFFD.
 - The lines that explain one operator happen at once. In them, "now" and "already" mean just before
   that operator, and after any that came before it.

@@ -94,12 +94,16 @@ fn read_entry(line: Str, folder: Str) -> Entry {
   if rest.is_blank() { fail Problem.no_name }
 
   // Only the name that's shown depends on finding the date, so an unknown layout does no harm.
-  name = after_details(rest) else rest.trim_start()
-  if field.kind is some(kind) { return Entry { name: folder + name, kind, mode: field.mode } }
+  if field.kind is some(kind) {
+    name = after_details(rest) else rest.trim_start()
+    return Entry { name: folder + name, kind, mode: field.mode }
+  }
 
-  // A stray blank after the slash can't be seen, so it mustn't decide the kind.
-  kind: Kind = if name.trim_end().ends_with("/") { :directory } else { :file }
-  Entry { name: folder + name.trim_end(), kind, mode: field.mode }
+  // `ls` always gives the kind, so the rest is just a name. A stray blank after its slash can't be
+  // seen, and mustn't decide the kind.
+  name = rest.trim()
+  kind: Kind = if name.ends_with("/") { :directory } else { :file }
+  Entry { name: folder + name, kind, mode: field.mode }
 }
 
 const blanks = ascii_set(" \t")
@@ -119,40 +123,84 @@ fn after_details(details: Str) -> Str? {
   (links, after_links) = next_word(details)
   if links.parse_digits(10) is none { return none }
 
-  var rest = after_links
+  var rest = after_links, skipped = 0
   while not rest.is_empty() {
     (size, after_size) = next_word(rest)
-    if starts_with_digit(size) and after_date(after_size) is some(name) and not name.is_empty() {
-      return name
+    if starts_with_digit(size) {
+      if after_date(after_size) is some(name) and not name.is_empty() { return name }
+
+      // Past the owner and the group, the size is the last number in a row. So the date is an
+      // unknown one, and any that came later would be a part of the name.
+      if skipped >= 2 and not is_size(next_word(after_size).0) { return none }
     }
 
     rest = after_size
+    skipped += 1
   }
 
   none
+}
+
+const size_endings = ascii_set("BKMGT,")
+
+// As in 837 and 1.2M, or either half of a device's "1, 3".
+fn is_size(word: Str) -> Bool {
+  starts_with_digit(word) and word.trim_chars(size_endings).to_float() is not none
 }
 
 const months: List<Text> = [
   "Jan", "Feb", "Mar", "Apr", "May", "Jun", "Jul", "Aug", "Sep", "Oct", "Nov", "Dec",
 ]
 
-// Skips "Jan 6 05:58", "6 Jan 2024", "2027-01-06 05:58" or "2027-01-06 05:58:49.123 +0000".
-fn after_date(text: Str) -> Str? {
+// Skips a date and the blank after it.
+fn after_date(text: Str) -> Str? { after_english_date(text) else after_iso_date(text) }
+
+// Skips "Jan 6 05:58", "6 Jan 2024" or "Jan 6 05:58:49 2027".
+fn after_english_date(text: Str) -> Str? {
   (first, after_first) = next_word(text)
   (second, after_second) = next_word(after_first)
-  (third, after_third) = next_word(after_second)
+  if not (is_day(second) and is_month(first) or is_day(first) and is_month(second)) { return none }
 
-  // Without the test of its size, a day could pass for a year, as in the "12 Jan 6" of a 12-byte
-  // file.
-  is_time_or_year = starts_with_digit(third) and third.size >= 4
-  if months.any(month => month == first or month == second) and is_time_or_year {
-    return after_third
+  (third, rest) = next_word(after_second)
+  if has_shape(third, "9999") or has_shape(third, "99:99") { return rest }
+  if not has_seconds(third) { return none }
+
+  (year, after_year) = next_word(rest)
+  if has_shape(year, "9999") { after_year } else { rest }
+}
+
+// Skips "2027-01-06 05:58", which may go on with seconds and a zone. Or skips "01-06 05:58" or
+// "2024-01-06 ", which `ls --time-style=iso` pads to the same width.
+fn after_iso_date(text: Str) -> Str? {
+  (date, after_day) = next_word(text)
+  has_year = has_shape(date, "9999-99-99")
+  if has_year and after_day.strip_prefix(" ") is some(name) { return name }
+  if not has_year and not has_shape(date, "99-99") { return none }
+
+  (time, rest) = next_word(after_day)
+  if has_shape(time, "99:99") { return rest }
+  if not has_seconds(time) { return none }
+
+  (zone, after_zone) = next_word(rest)
+  if has_shape(zone, "+9999") or has_shape(zone, "-9999") { after_zone } else { rest }
+}
+
+fn is_month(word: Str) -> Bool { months.any(month => month == word) }
+
+// Some languages put a period after the day.
+fn is_day(word: Str) -> Bool { starts_with_digit(word) and word.trim_suffix(".").size <= 2 }
+
+// Whether `word` is a time such as 05:58:49 or 05:58:49.123.
+fn has_seconds(word: Str) -> Bool { has_shape(word.cut('.').0, "99:99:99") }
+
+// In `shape`, a 9 stands for any digit.
+fn has_shape(word: Str, shape: Str) -> Bool {
+  if word.size != shape.size { return false }
+
+  for at, wanted in shape.bytes {
+    fits = if wanted == '9' { word[at].is_digit() } else { word[at] == wanted }
+    if not fits { return false }
   }
 
-  if not starts_with_digit(first) or first.count("-") != 2 { return none }
-  match second.count(":") {
-    1 => after_second
-    2 => after_third
-    else => none
-  }
+  true
 }
