@@ -210,3 +210,12 @@ test "after an unknown date, no name makes a part of the line go missing" (picks
   rest = "1 {each("ann ann", "0 0")} 837 {date} {odd_name(picks)}{each("", " May 6 2024 a")}"
   expect names_in(["-rw-r--r-- {rest}"]) == [rest]
 }
+
+test "a folder named like a total still has its heading" {
+  expect names_in(["a:", "total 0", "", "total 2024:", "total 0", "-rw-r--r-- b"])
+    == ["total 2024/b"]
+}
+
+test "a heading doesn't reach into a later run of ls -l" {
+  expect names_in(["a:", "total 0", "-rw-r--r-- b", "total 0", "-rw-r--r-- c"]) == ["a/b", "c"]
+}
