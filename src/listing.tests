@@ -219,3 +219,31 @@ test "a folder named like a total still has its heading" {
 test "a heading doesn't reach into a later run of ls -l" {
   expect names_in(["a:", "total 0", "-rw-r--r-- b", "total 0", "-rw-r--r-- c"]) == ["a/b", "c"]
 }
+
+// Each of these could be taken for some other part of a listing.
+const odd_folders: List<Text> = ["a", ".", "b:", "total 5", "total 5/c", "644 d", "2024 photos"]
+
+// What ls prints for one folder. It has no heading if that's the only folder in its run.
+data Block { folder: u8?, is_after_a_blank: Bool, files: List<Picks> }
+
+test "each file is in the folder of its own heading, or in none" (blocks: List<Block>) {
+  var text = "", wanted = List<Text>()
+  for block in blocks {
+    if block.is_after_a_blank { text.add("\n") }
+
+    var start = ""
+    if block.folder is some(pick) {
+      folder = odd_folders[Int(pick) % odd_folders.size]
+      text.add("{folder}:\n")
+      start = "{folder}/"
+    }
+
+    text.add("total 8\n")
+    for picks in block.files {
+      text.add("-rw-r--r-- 1 ann ann 837 Jan  6 05:58 {odd_name(picks)}\n")
+      wanted.push(start + odd_name(picks))
+    }
+  }
+
+  expect parse(text).map(entry => entry.name) == wanted
+}
