@@ -33,8 +33,9 @@
   target is listed too. Devices, pipes and sockets change as regular files do.
 - Each line of a listing stands alone, even if a name is repeated or two names are hard links.
 - Blank lines and the `total` lines of `ls` are skipped. A heading from `ls -lR` is put in front of
-  the names below it. Any other line without a mode and a name is an error. So is a line with numbers
-  in front of a mode such as `-rw-r--r--`, as from `ls -ls`, `ls -li` or `find -ls`.
+  the names below it, up to the next `total`.
+- Any other line without a mode and a name is an error. So is a line with numbers in front of a mode
+  such as `-rw-r--r--`, as from `ls -ls`, `ls -li` or `find -ls`.
 - If a line's mode doesn't say the file's kind, blanks around the name are ignored.
 - The dates that are known in an `ls -l` line are English ones, with or without seconds, and those of
   `--time-style=iso`, `long-iso` and `full-iso`. With any other, all that follows the mode is shown as

@@ -47,14 +47,16 @@ pub fn parse(text: Str) -> List<Entry> {
   lines = text.trim_prefix("\u{feff}").lines()
   var entries = List<Entry>(), folder = ""
   for at, line in lines {
-    if line.is_blank() or is_total(line) { continue }
+    if line.is_blank() or heading_at(lines, at) is not none { continue }
 
-    // `ls -lR` puts a heading and a total above the files of each folder.
-    if line.strip_suffix(":") is some(heading)
-        and lines.get(at + 1) is some(next)
-        and is_total(next)
-        and not starts_like_ls(line) {
-      folder = heading.trim_suffix("/") + "/"
+    // Each total starts a folder. One that has no heading is from another run of `ls`.
+    if is_total(line) {
+      folder = if heading_at(lines, at - 1) is some(name) {
+        name.trim_suffix("/") + "/"
+      } else {
+        ""
+      }
+
       continue
     }
 
@@ -66,9 +68,16 @@ pub fn parse(text: Str) -> List<Entry> {
   entries
 }
 
+// `ls -lR` puts a heading and a total above the files of each folder. Returns the folder's name.
+fn heading_at(lines: [Str], at: Int) -> Str? {
+  line = try lines.get(at)
+  name = try line.strip_suffix(":")
+  if is_total(try lines.get(at + 1)) and not starts_like_ls(line) { name } else { none }
+}
+
 fn is_total(line: Str) -> Bool {
   (word, rest) = next_word(line)
-  word == "total" and starts_with_digit(rest) and not rest.trim().has(' ')
+  word == "total" and starts_with_digit(rest) and not rest.trim().has(' ') and not rest.has(':')
 }
 
 // Whether the first word is a kind and a mode, as in drwxr-xr-x.
