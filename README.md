@@ -118,8 +118,9 @@ The program only reads files, and runs no other program.
   It tries every symbolic action, under all 512 masks if it names no class, and every octal one,
   each on eight modes as a file and as a directory.
 - That `explain` shows the same expression as `collapse`.
-- Reading a listing: each line's kind, mode and name. So is reading a mode with a kind in front, such
-  as `drwxr-xr-x`, in `translate`.
+- Reading a listing: each line's kind, mode and name. test/against_ls.py tries what GNU ls prints for
+  oddly named files, in each style of date.
+- Reading a mode with a kind in front, such as `drwxr-xr-x`, in `translate`.
 - The line that `translate` prints, for all 4,096 modes.
 - Reading the options, the messages and exit codes, and the rest of the layout.
 - Which clauses are merged, and speed. test/size.sh runs 50,000 clauses on 500,000 files.
