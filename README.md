@@ -45,6 +45,9 @@ The listing is optional, and `--listing -` reads it from standard input. It can 
 `ls -l` or `ls -lR`, or have a mode and a name on each line. If a line's mode doesn't say what kind of
 file it is, a name that ends with `/` is a directory, and any other is a regular file.
 
+So list real files with their kinds, as `ls -lq` and `find . -printf '%M %p\n'` do. `stat -c '%a %n'`
+makes a directory look like a regular file. The `-q` stops a line break in a name from starting a line.
+
 ## Collapse a chain
 
     $ filemode collapse a+x u+r u+w go-w a-x
@@ -72,7 +75,8 @@ Modes:
 - All 4,096 modes read back unchanged from their octal digits, and from their nine listing letters.
   The digits are the mode in base 8.
 - `translate` takes a symbolic mode if, and only if, it leaves every regular file with the same mode
-  under every mask, and reads it as that mode.
+  under every mask, and reads it as that mode. Text that's also a listing, such as `-rw-r--r--`, is
+  read as a listing instead.
 
 Changes:
 - A change is accepted if, and only if, it fits the grammar in src/grammar.stet, and it's read as
@@ -94,7 +98,7 @@ Collapsing:
   with the same effect. A chain that does nothing is written as `a+`.
 
 The before-and-after table:
-- It has one row for each entry that was read from the listing, in order, and no name can add a line.
+- It has one line for each entry that was read from the listing, in order.
 - A row shows, in octal and in letters, the entry's mode and the one that the changes as given would
   leave. That's under the mask on the report's first line, which is the one given, or else 022.
 - The arrow is `==` just where those two are equal, and the count at the end is of the other rows.
@@ -114,6 +118,8 @@ The program only reads files, and runs no other program.
 - That the table is what GNU chmod leaves, that the two accept the same changes, and that chmod does
   the same with a printed expression as with its chain, and needs each of its clauses.
   test/against_chmod.py compares them on real files, and is skipped where chmod isn't GNU's.
+- That the nine letters are the ones that `ls` shows for a mode, and that a row has its file's name
+  and kind.
 - That an explanation is true. A test reads its English, does what it says, and compares the mode.
   It tries every symbolic action, under all 512 masks if it names no class, and every octal one,
   each on eight modes as a file and as a directory.
