@@ -10,6 +10,21 @@
     `g-s` and the like, to five digits (`00755`) or to an operator with digits (`=755`).
 - **Equivalent under which creation mask?** Under the one that's given. If none is given, under all
   512, since the script may run on a machine with any of them.
+- **Should a listing have to say each file's kind?** It needn't now, so that one is easy to write by
+  hand. Requiring `drwxr-xr-x` on every line would refuse these, which now give a wrong table:
+  - `stat -c '%a %n'` and `find -printf '%m %p\n'` put no slash after a directory, so it's changed as
+    a regular file is, and gets nothing from an X.
+  - `ls -s` or `ls -i` without `-l` gives "4 notes", which is read as mode 0004.
+  - "644 a:" just above a `total` is taken for a heading, and loses its row. "2024 photos:" with no
+    `total` below it is taken for a file with mode 2024.
+- **Should a listing be just one run of `ls`?** Any lines may be joined now. So files that follow an
+  `ls -lR` with no `total` of their own, as from `ls -ld`, are shown in its last folder. And a name
+  with a line break in it is read as two lines.
+- **Should a collapsed expression never begin with "-"?** `u+x,-w,u-x` gives `-w,u-x`. Without `--`,
+  chmod can exit with 1 for that where it didn't for the original, which stops a `set -e` script. A
+  leading `a+,` would avoid it, but would break rule 4.
+- **Should a change that looks like an option be refused?** chmod takes `-u` and `--u` as changes, and
+  so do we. So `collapse -u 022 u+x`, meant as `--umask 022`, prints `122` with no warning.
 
 ## Rules that must always hold
 1. A capital X grants execute only to directories and to files that already have an execute bit.
@@ -43,4 +58,6 @@
 - Control characters and bytes that aren't UTF-8 in a name are shown as U+FFFD.
 - The lines that explain one operator happen at once. In them, "now" and "already" mean just before
   that operator, and after any that came before it.
+- A clause that names no class gets a note of all that the creation mask holds back, even permissions
+  that the clause doesn't act on.
 - `explain` leaves out the collapsed expression if there's only one clause.
