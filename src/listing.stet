@@ -43,9 +43,22 @@ pub BadLine is Shown {
   fn text(self) -> LogLine { "line {@number} of the listing: {@problem.message}" }
 }
 
-pub fn parse(text: Str) -> List<Entry> {
+// What a line says of its file. The name has any heading's folder in front.
+data Listed { name: Text, kind: Kind?, mode: Mode }
+
+pub fn parse(text: Str) -> List<Entry> { entries_of(read_files(text)) }
+
+// Settles each file's kind.
+fn entries_of(files: [Listed]) -> List<Entry> {
+  files.map(file => {
+    kind: Kind = file.kind else if file.name.ends_with("/") { :directory } else { :file }
+    Entry { name: file.name, kind, mode: file.mode }
+  })
+}
+
+fn read_files(text: Str) -> List<Listed> {
   lines = text.trim_prefix("\u{feff}").lines()
-  var entries = List<Entry>(), folder = ""
+  var files = List<Listed>(), folder = ""
   for at, line in lines {
     if line.is_blank() or heading_at(lines, at) is not none { continue }
 
@@ -60,12 +73,10 @@ pub fn parse(text: Str) -> List<Entry> {
       continue
     }
 
-    entries.push(read_entry(line, folder) catch problem {
-      fail BadLine { number: at + 1, problem }
-    })
+    files.push(read_file(line, folder) catch problem { fail BadLine { number: at + 1, problem } })
   }
 
-  entries
+  files
 }
 
 // `ls -lR` puts a heading and a total above the files of each folder. Returns the folder's name.
@@ -95,7 +106,7 @@ fn has_number_before_mode(line: Str) -> Bool {
   starts_like_ls(rest) and not next_word(rest).1.is_blank()
 }
 
-fn read_entry(line: Str, folder: Str) -> Entry {
+fn read_file(line: Str, folder: Str) -> Listed {
   if has_number_before_mode(line) { fail Problem.number_first }
 
   (first, rest) = next_word(line)
@@ -105,14 +116,12 @@ fn read_entry(line: Str, folder: Str) -> Entry {
   // Only the name that's shown depends on finding the date, so an unknown layout does no harm.
   if field.kind is some(kind) {
     name = after_details(rest) else rest.trim_start()
-    return Entry { name: folder + name, kind, mode: field.mode }
+    return Listed { name: folder + name, kind, mode: field.mode }
   }
 
   // `ls` always gives the kind, so the rest is just a name. A stray blank after its slash can't be
   // seen, and mustn't decide the kind.
-  name = rest.trim()
-  kind: Kind = if name.ends_with("/") { :directory } else { :file }
-  Entry { name: folder + name, kind, mode: field.mode }
+  Listed { name: folder + rest.trim(), kind: none, mode: field.mode }
 }
 
 const blanks = ascii_set(" \t")
