@@ -43,31 +43,32 @@ pub BadLine is Shown {
   fn text(self) -> LogLine { "line {@number} of the listing: {@problem.message}" }
 }
 
-// What a line says of its file. The name has any heading's folder in front.
-data Listed { name: Text, kind: Kind?, mode: Mode }
+// What a line says of its file. The name has any heading's folder in front. It's kept as bytes,
+// since different names that aren't UTF-8 can be shown as the same text.
+data Listed { name: List<u8>, kind: Kind?, mode: Mode }
 
-pub fn parse(text: Str) -> List<Entry> { entries_of(read_files(text)) }
+pub fn parse(text: [u8]) -> List<Entry> { entries_of(read_files(text)) }
 
 // Settles each file's kind.
 fn entries_of(files: [Listed]) -> List<Entry> {
   files.map(file => {
     kind: Kind = file.kind else if file.name.ends_with("/") { :directory } else { :file }
-    Entry { name: file.name, kind, mode: file.mode }
+    Entry { name: file.name.utf8_lossy(), kind, mode: file.mode }
   })
 }
 
-fn read_files(text: Str) -> List<Listed> {
-  lines = text.trim_prefix("\u{feff}").lines()
-  var files = List<Listed>(), folder = ""
+fn read_files(text: [u8]) -> List<Listed> {
+  lines = without_byte_order_marks(text).lines()
+  var files = List<Listed>(), folder = List<u8>()
   for at, line in lines {
-    if line.is_blank() or heading_at(lines, at) is not none { continue }
+    if is_blank(line) or heading_at(lines, at) is not none { continue }
 
     // Each total starts a folder. One that has no heading is from another run of `ls`.
     if is_total(line) {
       folder = if heading_at(lines, at - 1) is some(name) {
-        name.trim_suffix("/") + "/"
+        concat([name.strip_suffix("/") else name, "/"])
       } else {
-        ""
+        []
       }
 
       continue
@@ -80,64 +81,74 @@ fn read_files(text: Str) -> List<Listed> {
 }
 
 // `ls -lR` puts a heading and a total above the files of each folder. Returns the folder's name.
-fn heading_at(lines: [Str], at: Int) -> Str? {
+fn heading_at(lines: [[u8]], at: Int) -> [u8]? {
   line = try lines.get(at)
   name = try line.strip_suffix(":")
   if is_total(try lines.get(at + 1)) and not starts_like_ls(line) { name } else { none }
 }
 
-fn is_total(line: Str) -> Bool {
+fn is_total(line: [u8]) -> Bool {
   (word, rest) = next_word(line)
   word == "total" and starts_with_digit(rest) and not rest.trim().has(' ') and not rest.has(':')
 }
 
 // Whether the first word is a kind and a mode, as in drwxr-xr-x.
-fn starts_like_ls(line: Str) -> Bool {
-  read_mode_field(next_word(line).0) is some(field) and field.kind is not none
+fn starts_like_ls(line: [u8]) -> Bool {
+  mode_field_in(next_word(line).0) is some(field) and field.kind is not none
 }
 
 // `ls -ls`, `ls -li` and `find -ls` put numbers in front of the mode, and the first could pass for
 // an octal one. If nothing follows, as in "644 -rw-r--r--", the letters are a file's name.
-fn has_number_before_mode(line: Str) -> Bool {
+fn has_number_before_mode(line: [u8]) -> Bool {
   var rest = line.trim_start()
   if not starts_with_digit(rest) { return false }
   while starts_with_digit(rest) { rest = next_word(rest).1.trim_start() }
 
-  starts_like_ls(rest) and not next_word(rest).1.is_blank()
+  starts_like_ls(rest) and not is_blank(next_word(rest).1)
 }
 
-fn read_file(line: Str, folder: Str) -> Listed {
+fn read_file(line: [u8], folder: [u8]) -> Listed {
   if has_number_before_mode(line) { fail Problem.number_first }
 
   (first, rest) = next_word(line)
-  field = read_mode_field(first) else fail Problem.no_mode
-  if rest.is_blank() { fail Problem.no_name }
+  field = mode_field_in(first) else fail Problem.no_mode
+  if is_blank(rest) { fail Problem.no_name }
 
   // Only the name that's shown depends on finding the date, so an unknown layout does no harm.
   if field.kind is some(kind) {
     name = after_details(rest) else rest.trim_start()
-    return Listed { name: folder + name, kind, mode: field.mode }
+    return Listed { name: concat([folder, name]), kind, mode: field.mode }
   }
 
   // `ls` always gives the kind, so the rest is just a name. A stray blank after its slash can't be
   // seen, and mustn't decide the kind.
-  Listed { name: folder + rest.trim(), kind: none, mode: field.mode }
+  Listed { name: concat([folder, rest.trim()]), kind: none, mode: field.mode }
 }
+
+fn mode_field_in(word: [u8]) -> ModeField? { read_mode_field(try word.utf8()) }
+
+fn without_byte_order_marks(text: [u8]) -> [u8] {
+  var rest = text
+  while rest.strip_prefix("\u{feff}") is some(after) { rest = after }
+  rest
+}
+
+fn is_blank(bytes: [u8]) -> Bool { bytes.utf8() is some(text) and text.is_blank() }
 
 const blanks = ascii_set(" \t")
 
 // Returns the first word, and all that follows the one blank after it.
-fn next_word(text: Str) -> (Str, Str) {
+fn next_word(text: [u8]) -> ([u8], [u8]) {
   trimmed = text.trim_start()
   end = trimmed.find_in(blanks) else return (trimmed, "")
   (trimmed[..end], trimmed[end + 1..])
 }
 
-fn starts_with_digit(word: Str) -> Bool { word.get(0) is some(byte) and byte.is_digit() }
+fn starts_with_digit(word: [u8]) -> Bool { word.get(0) is some(byte) and byte.is_digit() }
 
 // Skips what `ls -l` has between the mode and the name: a count of links, the owners, a size and a
 // date. Returns none if that isn't there.
-fn after_details(details: Str) -> Str? {
+fn after_details(details: [u8]) -> [u8]? {
   (links, after_links) = next_word(details)
   if links.parse_digits(10) is none { return none }
 
@@ -162,7 +173,7 @@ fn after_details(details: Str) -> Str? {
 const size_endings = ascii_set("BKMGT,")
 
 // As in 837 and 1.2M, or either half of a device's "1, 3".
-fn is_size(word: Str) -> Bool {
+fn is_size(word: [u8]) -> Bool {
   starts_with_digit(word) and word.trim_chars(size_endings).to_float() is not none
 }
 
@@ -171,10 +182,10 @@ const months: List<Text> = [
 ]
 
 // Skips a date and the blank after it.
-fn after_date(text: Str) -> Str? { after_english_date(text) else after_iso_date(text) }
+fn after_date(text: [u8]) -> [u8]? { after_english_date(text) else after_iso_date(text) }
 
 // Skips "Jan 6 05:58", "6 Jan 2024" or "Jan 6 05:58:49 2027".
-fn after_english_date(text: Str) -> Str? {
+fn after_english_date(text: [u8]) -> [u8]? {
   (first, after_first) = next_word(text)
   (second, after_second) = next_word(after_first)
   if not (is_day(second) and is_month(first) or is_day(first) and is_month(second)) { return none }
@@ -189,7 +200,7 @@ fn after_english_date(text: Str) -> Str? {
 
 // Skips "2027-01-06 05:58", which may go on with seconds and a zone. Or skips "01-06 05:58" or
 // "2024-01-06 ", which `ls --time-style=iso` pads to the same width.
-fn after_iso_date(text: Str) -> Str? {
+fn after_iso_date(text: [u8]) -> [u8]? {
   (date, after_day) = next_word(text)
   has_year = has_shape(date, "9999-99-99")
   if has_year and after_day.strip_prefix(" ") is some(name) { return name }
@@ -203,16 +214,18 @@ fn after_iso_date(text: Str) -> Str? {
   if has_shape(zone, "+9999") or has_shape(zone, "-9999") { after_zone } else { rest }
 }
 
-fn is_month(word: Str) -> Bool { months.any(month => month == word) }
+fn is_month(word: [u8]) -> Bool { months.any(month => month == word) }
 
 // Some languages put a period after the day.
-fn is_day(word: Str) -> Bool { starts_with_digit(word) and word.trim_suffix(".").size <= 2 }
+fn is_day(word: [u8]) -> Bool {
+  starts_with_digit(word) and (word.strip_suffix(".") else word).size <= 2
+}
 
 // Whether `word` is a time such as 05:58:49 or 05:58:49.123.
-fn has_seconds(word: Str) -> Bool { has_shape(word.cut('.').0, "99:99:99") }
+fn has_seconds(word: [u8]) -> Bool { has_shape(word.cut('.').0, "99:99:99") }
 
 // In `shape`, a 9 stands for any digit.
-fn has_shape(word: Str, shape: Str) -> Bool {
+fn has_shape(word: [u8], shape: Str) -> Bool {
   if word.size != shape.size { return false }
 
   for at, wanted in shape.bytes {

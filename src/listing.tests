@@ -247,3 +247,11 @@ test "each file is in the folder of its own heading, or in none" (blocks: List<B
 
   expect parse(text).map(entry => entry.name) == wanted
 }
+
+test "bytes that aren't UTF-8 may be in a heading, an owner or a name, but not in a mode" {
+  odd = [u8(0xe9)]
+  text =
+    concat([odd, ":\ntotal 0\n-rw-r--r-- 1 ", odd, " ann 0 Jan  6 05:58 a", odd, "\n644 ", odd])
+  expect parse(text).map(entry => entry.name) == ["\u{fffd}/a\u{fffd}", "\u{fffd}/\u{fffd}"]
+  expect parse(concat(["644", odd, " a"])) fails BadLine { number: 1, problem: :no_mode }
+}

@@ -74,9 +74,8 @@ fn clauses_of(changes: Words) -> List<Clause> {
   clauses
 }
 
-// A name that isn't UTF-8 is only shown, so it's no reason to refuse the listing.
 fn read_listing(file: cli.FileOrDash) -> List<Entry> {
-  listing.parse(io.reader_or_stdin(file.path()).read_all().utf8_lossy())
+  listing.parse(io.reader_or_stdin(file.path()).read_all())
 }
 
 fn answer(command: Command) -> Text {
