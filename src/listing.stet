@@ -49,8 +49,29 @@ data Listed { name: List<u8>, kind: Kind?, mode: Mode }
 
 pub fn parse(text: [u8]) -> List<Entry> { entries_of(read_files(text)) }
 
+// Whether `name` is that of something in `folder`, any number of levels down.
+spec fn is_under(name: [u8], folder: [u8]) -> Bool { name.starts_with(folder + "/") }
+
 // Settles each file's kind.
 fn entries_of(files: [Listed]) -> List<Entry> {
+  claim result.size == files.size
+  claim every at, file in files {
+    result[at].mode == file.mode and result[at].name == file.name.utf8_lossy()
+  }
+
+  // A line that says its kind is never taken for another kind.
+  claim every at, file in files {
+    if file.kind is some(kind) { result[at].kind == kind }
+  }
+
+  // Any other is a directory if the listing shows that it's one, and otherwise a regular file.
+  claim every at, file in files {
+    if file.kind is none {
+      has_contents = any other in files { is_under(other.name, file.name) }
+      result[at].kind == if has_contents or file.name.ends_with("/") { :directory } else { :file }
+    }
+  }
+
   files.map(file => {
     kind: Kind = file.kind else if file.name.ends_with("/") { :directory } else { :file }
     Entry { name: file.name.utf8_lossy(), kind, mode: file.mode }

@@ -255,3 +255,45 @@ test "bytes that aren't UTF-8 may be in a heading, an owner or a name, but not i
   expect parse(text).map(entry => entry.name) == ["\u{fffd}/a\u{fffd}", "\u{fffd}/\u{fffd}"]
   expect parse(concat(["644", odd, " a"])) fails BadLine { number: 1, problem: :no_mode }
 }
+
+// These sort on both sides of a slash, and the last two are both shown as U+FFFD.
+table Step | bytes: [u8] {
+  a        | "a"
+  a_dot    | "a."
+  a_zero   | "a0"
+  e_acute  | [0xe9]
+  e_grave  | [0xe8]
+}
+
+type Steps = List<Step> where 1 <= it.size <= 3
+
+data Node { path: Steps, kind: Kind?, has_slash: Bool, is_under_a_heading: Bool }
+
+fn Node.text(self) -> List<u8> {
+  field = if @kind is some(kind) { "{kind.letter}rw-------" } else { "600" }
+  names = @path.map(step => copy step.bytes)
+  end = if @has_slash { "/\n" } else { "\n" }
+  if @is_under_a_heading and names.size > 1 {
+    concat([names[0], ":\ntotal 0\n{field} ", names[1..].join("/"), end, "total 0\n"])
+  } else {
+    concat(["{field} ", names.join("/"), end])
+  }
+}
+
+// This goes by the paths that the listing was written from, and never looks at its text.
+fn Node.wanted_kind(self, nodes: [Node]) -> Kind {
+  if @kind is some(kind) { return kind }
+
+  is_directory = @has_slash or nodes.any(other => {
+    other.path.starts_with(@path) and (other.path.size > @path.size or other.has_slash)
+  })
+
+  if is_directory { :directory } else { :file }
+}
+
+test "each line of a tree, in any order, has the kind that it gives or that the tree shows" (
+  nodes: List<Node>,
+) {
+  expect parse(nodes.flat_map(node => node.text())).map(entry => entry.kind)
+    == nodes.map(node => node.wanted_kind(nodes))
+}
