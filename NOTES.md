@@ -12,8 +12,8 @@
   512, since the script may run on a machine with any of them.
 - **Should a listing have to say each file's kind?** It needn't now, so that one is easy to write by
   hand. Requiring `drwxr-xr-x` on every line would refuse these, which now give a wrong table:
-  - `stat -c '%a %n'` and `find -printf '%m %p\n'` put no slash after a directory, so it's changed as
-    a regular file is, and gets nothing from an X.
+  - `stat -c '%a %n'` and `find -printf '%m %p\n'` put no slash after a directory, so one with
+    nothing listed under it is changed as a regular file is, and gets nothing from an X.
   - `ls -s` or `ls -i` without `-l` gives "4 notes", which is read as mode 0004.
   - "644 a:" just above a `total` is taken for a heading, and loses its row. "2024 photos:" with no
     `total` below it is taken for a file with mode 2024.
@@ -37,6 +37,9 @@
 7. My real files are never touched.
 8. An explanation names just the classes and permissions that its clause acts on.
 9. `translate` shows a symbolic mode as a number only if every regular file would end up with it.
+10. If a listing gives no kinds, a name with something listed under it is always changed as a
+    directory, whatever the order of the lines.
+11. A line that says its kind is never shown or changed as another kind.
 
 ## Other rules
 - `-rw-r--r--` is both a listing and a valid change. `translate` reads it as a listing. `explain` and
@@ -46,12 +49,17 @@
   as in `+111`, can, and they ignore the creation mask.
 - A symbolic link's own mode never changes. What chmod would do to its target isn't shown, unless the
   target is listed too. Devices, pipes and sockets change as regular files do.
-- Each line of a listing stands alone, even if a name is repeated or two names are hard links.
+- Each line of a listing has its own row and mode, even if a name is repeated or two names are hard
+  links.
 - Blank lines and the `total` lines of `ls` are skipped. A heading from `ls -lR` is put in front of
   the names below it, up to the next `total`.
 - Any other line without a mode and a name is an error. So is a line with numbers in front of a mode
   such as `-rw-r--r--`, as from `ls -ls`, `ls -li` or `find -ls`.
 - If a line's mode doesn't say the file's kind, blanks around the name are ignored.
+- To find what's listed under a name, names are compared byte for byte, with any heading's folder in
+  front. So two that are shown alike, with a U+FFFD, may still differ. The name in a line of `ls` is
+  all that its row shows, with a link's `-> target` or the details before an unknown date. A heading
+  with no files below it doesn't make a directory.
 - The dates that are known in an `ls -l` line are English ones, with or without seconds, and those of
   `--time-style=iso`, `long-iso` and `full-iso`. With any other, all that follows the mode is shown as
   the name.

@@ -43,10 +43,14 @@ Each argument is one run of chmod, in order. The creation mask is octal, and is 
 
 The listing is optional, and `--listing -` reads it from standard input. It can be the output of
 `ls -l` or `ls -lR`, or have a mode and a name on each line. If a line's mode doesn't say what kind of
-file it is, a name that ends with `/` is a directory, and any other is a regular file.
+file it is, it's a directory if its name ends with `/`, or if any other line's name begins with that
+name and a `/`. Otherwise it's a regular file. Names are compared letter for letter, so `site/a/b`
+makes `site` a directory, and `./site/a` doesn't.
 
-So list real files with their kinds, as `ls -lq` and `find . -printf '%M %p\n'` do. `stat -c '%a %n'`
-makes a directory look like a regular file. The `-q` stops a line break in a name from starting a line.
+A listing without kinds, as from `stat -c '%a %n'` or `find . -printf '%m %p\n'`, can't show that an
+empty directory, one whose contents are left out, or a link isn't a regular file. So list real files
+with their kinds, as `ls -lq` and `find . -printf '%M %p\n'` do. The `-q` stops a line break in a
+name from starting a line.
 
 ## Collapse a chain
 
@@ -97,6 +101,12 @@ Collapsing:
 - No clause, nor any run of neighboring clauses, can be deleted from that text and leave a change
   with the same effect. A chain that does nothing is written as `a+`.
 
+A file's kind, once each line's name, mode and any kind have been read:
+- Each of those lines gives one entry, in order, with its name and mode.
+- A line that gives its kind keeps it, whatever is listed under it.
+- Any other is a directory if its name ends with `/`, or if a name anywhere in the listing begins with
+  it and a `/`. Otherwise it's a regular file.
+
 The before-and-after table:
 - It has one line for each entry that was read from the listing, in order.
 - A row shows, in octal and in letters, the entry's mode and the one that the changes as given would
@@ -107,8 +117,8 @@ The program only reads files, and runs no other program.
 
 ### Where the proofs stop
 
-- They start once the command line has been split into changes and options, and the listing into
-  entries. They end at the text that main is about to print.
+- They start once the command line has been split into changes and options, and each line of the
+  listing has been read. They end at the text that main is about to print.
 - They go by this project's own statement of chmod's grammar and rules. That those are GNU's is only
   tested.
 - They don't rule out a panic, such as for lack of memory, and set no limit on time.
@@ -125,7 +135,8 @@ The program only reads files, and runs no other program.
   each on eight modes as a file and as a directory.
 - That `explain` shows the same expression as `collapse`.
 - Reading a listing: each line's kind, mode and name. test/against_ls.py tries what GNU ls prints for
-  oddly named files, in each style of date.
+  oddly named files, in each style of date. test/against_find.py expects the same table for a real
+  tree that's listed with kinds and without.
 - Reading a mode with a kind in front, such as `drwxr-xr-x`, in `translate`.
 - The line that `translate` prints, for all 4,096 modes.
 - Reading the options, the messages and exit codes, and the rest of the layout.

@@ -72,10 +72,34 @@ fn entries_of(files: [Listed]) -> List<Entry> {
     }
   }
 
+  // Sorting is the slow part, and a listing from `ls` doesn't need it.
+  var names = List<[u8]>()
+  if files.any(file => file.kind is none) { names = files.map(file => file.name[..]) }
+  names.sort()
+
   files.map(file => {
-    kind: Kind = file.kind else if file.name.ends_with("/") { :directory } else { :file }
+    kind = file.kind else kind_by_name(file.name, names)
     Entry { name: file.name.utf8_lossy(), kind, mode: file.mode }
   })
+}
+
+fn kind_by_name(name: [u8], sorted_names: [[u8]]) -> Kind {
+  proved require sorted_names.is_sorted()
+
+  if name.ends_with("/") or any_starts_with(sorted_names, concat([name, "/"])) {
+    :directory
+  } else {
+    :file
+  }
+}
+
+// If any name starts with `prefix`, so does the first that doesn't sort before it.
+fn any_starts_with(names: [[u8]], prefix: [u8]) -> Bool {
+  proved require names.is_sorted()
+  claim result == any name in names { name.starts_with(prefix) }
+
+  at = names.partition_point(name => name < prefix)
+  names.get(at) is some(first) and first.starts_with(prefix)
 }
 
 fn read_files(text: [u8]) -> List<Listed> {
@@ -135,7 +159,7 @@ fn read_file(line: [u8], folder: [u8]) -> Listed {
   field = mode_field_in(first) else fail Problem.no_mode
   if is_blank(rest) { fail Problem.no_name }
 
-  // Only the name that's shown depends on finding the date, so an unknown layout does no harm.
+  // The line's own kind and mode don't depend on finding the date, so any layout is taken.
   if field.kind is some(kind) {
     name = after_details(rest) else rest.trim_start()
     return Listed { name: concat([folder, name]), kind, mode: field.mode }

@@ -297,3 +297,13 @@ test "each line of a tree, in any order, has the kind that it gives or that the 
   expect parse(nodes.flat_map(node => node.text())).map(entry => entry.kind)
     == nodes.map(node => node.wanted_kind(nodes))
 }
+
+test "a file isn't made a directory by another name that's only shown alike" {
+  (acute, grave) = ([u8(0xe9)], [u8(0xe8)])
+  text = concat(["600 caf", acute, "\n600 caf", grave, "\n600 caf", grave, "/menu"])
+  expect parse(text).map(entry => entry.kind) == [:file, :directory, :file]
+}
+
+test "a heading with no files below it doesn't make a directory" {
+  expect parse("600 a\na:\ntotal 0") == [Entry { name: "a", kind: :file, mode: 0o600 }]
+}
