@@ -140,7 +140,8 @@ The program only reads files, and runs no other program.
 - Reading a mode with a kind in front, such as `drwxr-xr-x`, in `translate`.
 - The line that `translate` prints, for all 4,096 modes.
 - Reading the options, the messages and exit codes, and the rest of the layout.
-- Which clauses are merged, and speed. test/size.sh runs 50,000 clauses on 500,000 files.
+- Which clauses are merged, and speed. test/size.sh runs 50,000 clauses on 500,000 files, and reads a
+  shuffled tree of 500,000 names with no kinds.
 
 ## What's checked as it runs
 

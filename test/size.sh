@@ -1,5 +1,5 @@
 #!/bin/sh
-# Runs the built program on a long chain and a long listing.
+# Runs the built program on a long chain and long listings.
 set -eu
 
 # 50,000 clauses, in 500 changes.
@@ -18,3 +18,22 @@ echo "50,000 clauses on 500,000 files took $(( $(date +%s) - start )) s"
 
 test "$(grep -c '^0666 -rw-rw-rw-  ->  0640 -rw-r-----  file-' out)" = 500000
 test "$(tail -n 1 out)" = '500,000 of 500,000 modes would change.'
+
+# A tree of 500,000 names with no kinds, shuffled. The first 125,000 have up to four entries each.
+awk 'BEGIN {
+  srand(2775)
+  path[0] = "site"
+  for (n = 1; n < 500000; n++) path[n] = path[int((n - 1) / 4)] "/entry-" n
+  for (left = 500000; left > 0; left--) {
+    pick = int(rand() * left) % left
+    print "755 " path[pick]
+    path[pick] = path[left - 1]
+  }
+}' > tree
+
+start=$(date +%s)
+"$PROGRAM" explain a-x+X --listing tree > out
+echo "500,000 shuffled names with no kinds took $(( $(date +%s) - start )) s"
+
+test "$(grep -c '^0755 drwxr-xr-x  ==  0755 drwxr-xr-x  site' out)" = 125000
+test "$(tail -n 1 out)" = '375,000 of 500,000 modes would change.'
