@@ -1,37 +1,14 @@
 # Notes
 
 ## Open questions
-- **Whose chmod?** SPEC.md doesn't say, and they differ. This follows GNU chmod, which is what
-  deployment scripts on Linux run. Two differences matter:
-  - "Already have an execute bit" is judged when the X is reached, after the clauses before it. So
-    `a-x,a+X` leaves a file without execute. BSD and macOS look at the mode from before the whole
-    expression, so a collapsed expression with an X may act differently there.
-  - A directory keeps set-user-ID and set-group-ID under `755` or `g=rx`. It loses them only to
-    `g-s` and the like, to five digits (`00755`) or to an operator with digits (`=755`).
-- **Equivalent under which creation mask?** Under the one that's given. If none is given, under all
-  512, since the script may run on a machine with any of them.
-- **Should a listing have to say each file's kind?** It needn't now, so that one is easy to write by
-  hand. Requiring `drwxr-xr-x` on every line would refuse these, which now give a wrong table:
-  - `stat -c '%a %n'` and `find -printf '%m %p\n'` put no slash after a directory, so one with
-    nothing listed under it is changed as a regular file is, and gets nothing from an X.
-  - `ls -s` or `ls -i` without `-l` gives "4 notes", which is read as mode 0004.
-  - "644 a:" just above a `total` is taken for a heading, and loses its row. "2024 photos:" with no
-    `total` below it is taken for a file with mode 2024.
-- **Should a listing be just one run of `ls`?** Any lines may be joined now. So files that follow an
-  `ls -lR` with no `total` of their own, as from `ls -ld`, are shown in its last folder. And a name
-  with a line break in it is read as two lines.
-- **Should a collapsed expression never begin with "-"?** `u+x,-w,u-x` gives `-w,u-x`. Without `--`,
-  chmod can exit with 1 for that where it didn't for the original, which stops a `set -e` script. A
-  leading `a+,` would avoid it, but would break rule 4.
-- **Should a change that looks like an option be refused?** chmod takes `-u` and `--u` as changes, and
-  so do we. So `collapse -u 022 u+x`, meant as `--umask 022`, prints `122` with no warning.
+None.
 
 ## Rules that must always hold
 1. A capital X grants execute only to directories and to files that already have an execute bit.
 2. All 4,096 modes survive the trip between octal and listing form.
 3. A collapsed expression has the same effect as the chain it replaces.
 4. A collapsed expression has no useless clause left in it.
-5. The mode that I'm shown after a change is the one that chmod would leave.
+5. The mode that I'm shown after a change is the one that GNU chmod would leave.
 6. A symbolic clause that names classes leaves the others alone. One that names none never grants
    what the creation mask holds back.
 7. My real files are never touched.

@@ -39,7 +39,8 @@ A change such as `go-w` isn't a mode, since its result depends on the file. Use 
 
     3 of 4 modes would change.
 
-Each argument is one run of chmod, in order. The creation mask is octal, and is 022 if you give none.
+Each argument is one run of chmod, in order. The creation mask is octal. If you give none, `explain`
+assumes 022 and says so.
 
 The listing is optional, and `--listing -` reads it from standard input. It can be the output of
 `ls -l` or `ls -lR`, or have a mode and a name on each line. If a line's mode doesn't say what kind of
@@ -49,8 +50,17 @@ makes `site` a directory, and `./site/a` doesn't.
 
 A listing without kinds, as from `stat -c '%a %n'` or `find . -printf '%m %p\n'`, can't show that an
 empty directory, one whose contents are left out, or a link isn't a regular file. So list real files
-with their kinds, as `ls -lq` and `find . -printf '%M %p\n'` do. The `-q` stops a line break in a
-name from starting a line.
+with their kinds, as `ls -lq` and `find . -printf '%M %p\n'` do.
+
+A listing may join several runs of `ls`, and lines of your own. So take care with these:
+- Run `ls` with `LC_ALL=C`, since a `total` line in another language is refused. And after a date in
+  another language, all that follows the mode is taken as the name.
+- A name with a line break in it is read as two lines. `ls -q` prevents that.
+- `ls -s` or `ls -i` without `-l` gives lines such as `4 notes`, which is read as mode 0004.
+- `644 a:` just above a `total` is taken for a heading, and gets no row. `2024 photos:` with no `total`
+  below it is taken for a file with mode 2024.
+- Files that follow an `ls -lR` with no `total` of their own, as from `ls -ld`, are taken to be in its
+  last folder.
 
 ## Collapse a chain
 
@@ -70,8 +80,22 @@ does the same, and as `a+` if the chain does nothing. It isn't always the shorte
 If the expression begins with `-`, write `chmod -- EXPRESSION`. Without the `--`, GNU chmod leaves the
 same modes, but exits with 1 whenever the mask has made a difference.
 
+## Arguments and exit codes
+
+Whatever chmod takes as a change is a change, even `-u` or `--u`, and `--umask` has no short form. So
+`filemode collapse -u 022 u+x` collapses three changes, and prints `122`.
+
 The exit code is 0 for success, 2 for a wrong argument or listing, and 3 if output was lost. After a
 wrong argument or listing, nothing goes to standard output.
+
+## Other versions of chmod
+
+The answers are for GNU chmod, and another may act differently. Two of its rules matter most:
+- Whether a file already has an execute bit is judged when the X is reached, so `a-x,a+X` leaves a
+  regular file without execute. BSD and macOS look at the mode from before the whole expression, so
+  a collapsed expression with an X may act differently there.
+- A directory keeps set-user-ID and set-group-ID under `755` or `g=rx`. It loses them only to `g-s`
+  and the like, to five digits (`00755`) or to an operator with digits (`=755`).
 
 ## What's proved
 

@@ -55,6 +55,20 @@ test "a line that can't be read is never skipped" {
   expect parse(each("644", "-rw-r--r--  ")) fails BadLine { number: 1, problem: :no_name }
 }
 
+test "a total in another language is refused" {
+  expect names_in([each("insgesamt 4", "totale 4", "合計 4"), "644 a"]) fails BadLine {
+    number: 1,
+    problem: :no_mode,
+  }
+}
+
+test "a count of blocks with no mode after it, or a year with no total below it, is read as a mode" {
+  expect parse("4 notes\n2024 photos:") == [
+    Entry { name: "notes", kind: :file, mode: 0o4 },
+    Entry { name: "photos:", kind: :file, mode: 0o2024 },
+  ]
+}
+
 test "whatever follows a mode, the mode is read and the name is the end of the line" (rest: Text) {
   line = "drwxr-sr-x 2 {rest.replace("\n", " ")}z"
   [entry] = parse(line) else panic("expected one entry")

@@ -40,6 +40,12 @@ test "collapse prints just the expression" with scenarios {
   })
 }
 
+test "-u is a change, and not short for --umask" with scenarios {
+  with_tool(() => {
+    expect run_command("collapse {each("-u", "--u")} 022 u+x") == prints(["122"])
+  })
+}
+
 test "a wrong change or mask is refused" with scenarios {
   with_tool(() => {
     expect run_command("collapse u+x g+rq") == refuses(
