@@ -1,7 +1,14 @@
 # Notes
 
 ## Open questions
-None.
+These are all about `preview`, where the ticket is silent or shells differ.
+- Should `.*` match `.` and `..`? It does here, as in dash and in bash before 5.2, so
+  `chmod -R 700 .*` reaches the folder above. A newer bash leaves those two out.
+- Should `{a,b}` and `{1..3}` be refused? They are, since bash expands them and dash doesn't.
+- Should a `cd` to a listed file that isn't a folder be refused? It is. sh would stay where it was,
+  and run the later lines there.
+- Should a `*` be refused if it puts a name such as `-w` where chmod or find would take it for an
+  option? It is. Writing `./*` avoids that.
 
 ## Rules that must always hold
 1. A capital X grants execute only to directories and to files that already have an execute bit.
@@ -17,6 +24,10 @@ None.
 10. If a listing gives no kinds, a name with something listed under it is always changed as a
     directory, whatever the order of the lines.
 11. A line that says its kind is never shown or changed as another kind.
+12. In a preview, every row ends with the mode that sh and GNU chmod would leave, if root ran the
+    followed lines.
+13. A row that no target reaches keeps its mode.
+14. A line with chmod, umask or cd is followed or refused, never skipped.
 
 ## Other rules
 - `-rw-r--r--` is both a listing and a valid change. `translate` reads it as a listing. `explain` and
@@ -46,3 +57,20 @@ None.
 - A clause that names no class gets a note of all that the creation mask holds back, even permissions
   that the clause doesn't act on.
 - `explain` leaves out the collapsed expression if there's only one clause.
+- In a script, only spaces and tabs are blanks, and only a line feed ends a line. So a carriage
+  return is a part of the last word, as in sh. Lines and targets are shown as names are, except that
+  tabs are kept.
+- An unquoted `[`, a `~` that begins a word, and a backslash between double quotes are always
+  refused. So are a `umask` above 777, and a `cd` with an option, a `*` or no folder.
+- `chmod`, `umask` or `cd` in the trailing comment of any other line gets that line refused too. A
+  letter beside one of them may be from any alphabet.
+- chmod's change may begin with one dash, as in `chmod -w a`, and `--` may also come after it.
+- A folder that a script names is taken to exist, even if it isn't listed. But from a target's first
+  `*` on, only listed names and the folders that they're in are found.
+- A target that passes through a listed file that isn't a folder, as `notes.txt/..` does, reaches no
+  row.
+- A `*` that matches a listed link is refused, even if more of the target follows it.
+- `-R` and find don't reach a name that's listed under a link.
+- A target such as `*/..`, which sh expands to several paths for one file, changes it once for each.
+- `..` holds the folder that the script starts in. That folder's name isn't known, so only a bare `*`
+  matches it.
