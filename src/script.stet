@@ -1,0 +1,190 @@
+// Reads one line of a deployment script.
+
+import unicode
+import ./actions { Mask }
+import ./modes
+import ./shell { Stop, Word }
+import ./syntax { BadChange, Clause }
+import ./targets { Target }
+
+pub type Line = ignored | skipped | followed(Command)
+
+pub type Command = chmod(Chmod) | umask(Mask) | cd(Target)
+
+// A line of chmod, or of find that runs it.
+pub data Chmod { clauses: List<Clause>, scope: Scope, operands: List<Operand> }
+
+// What's reached, of the files that a target matches and all that's under them.
+pub type Scope = only_matches | everything | regular_files | directories
+
+pub data Operand { target: Target, position: Position }
+
+// Where a word stands decides whether it can be taken for an option.
+pub type Position = in_chmod | after_dashes | in_find
+
+pub type Problem = shell(Stop) | change(BadChange) | option(Text) | form(Form) | not_followed
+
+// The lines that are followed.
+pub table Form | usage: LogLine {
+  chmod        | "chmod [-R] [--] CHANGE TARGET..."
+  find         | "find TARGET... -type f -exec chmod CHANGE \{} +, where f may be d and + may be \\;"
+  umask        | "umask and an octal mask, from 000 to 777"
+  cd           | "cd and one folder, with no option and no *"
+}
+
+pub Problem is Shown {
+  fn text(self) -> LogLine {
+    match self {
+      :shell(stop) => match stop.problem {
+        :special(byte) =>
+          "sh gives a special meaning to {[byte].utf8_lossy()}, in {stop.rest.utf8_lossy()}"
+        :open_quote => "a quote isn't closed, in {stop.rest.utf8_lossy()}"
+        :braces => "sh may expand the braces in {stop.rest.utf8_lossy()}"
+      }
+      :change(bad) => "{bad}"
+      :option(word) => "can't follow the option {word}"
+      :form(form) => "expected {form.usage}"
+      :not_followed => "it has chmod, umask or cd, but not in a form that can be followed"
+    }
+  }
+}
+
+pub fn Position.takes_for_option(self, word: [u8]) -> Bool {
+  has_dash = word.starts_with("-") and word != "-"
+  match self {
+    :in_chmod => has_dash
+    :after_dashes => false
+    :in_find => has_dash or word == "!" or word == "("
+  }
+}
+
+pub fn read_line(line: [u8]) -> Line {
+  if shell.has_no_words(line) { return :ignored }
+  if read_command(line) is some(command) { return :followed(command) }
+  if names_a_command(line) { fail Problem.not_followed }
+  :skipped
+}
+
+// Returns none if the line doesn't begin as one that's followed.
+fn read_command(line: [u8]) -> Command? {
+  split = shell.split(line)
+  has_sudo = split.words.first() is some(first) and first.text == "sudo"
+  words = if has_sudo { split.words[1..] } else { split.words[..] }
+  form = try Form.from_name(try (try words.first()).text.utf8())
+  if has_sudo and form is :umask | :cd { fail Problem.not_followed }
+  if form is :find and not names_a_command(line) and not words.any(word => word.text == "chmod") {
+    return none
+  }
+
+  var arguments = copy words[1..]
+  if split.stop is some(stop) {
+    if form is not :find or not is_closing_semicolon(stop.rest) { fail Problem.shell(stop) }
+    arguments.push(Word { text: [';'] })
+  }
+
+  match form {
+    :chmod => :chmod(read_chmod(arguments))
+    :find => :chmod(read_find(arguments))
+    :umask => :umask(read_mask(arguments) else fail Problem.form(:umask))
+    :cd => :cd(read_folder(arguments) else fail Problem.form(:cd))
+  }
+}
+
+fn is_closing_semicolon(rest: [u8]) -> Bool {
+  rest.strip_prefix(`\;`) is some(after)
+    and shell.has_no_words(after)
+    and not after.starts_with("#")
+}
+
+fn read_chmod(arguments: [Word]) -> Chmod {
+  var clauses: List<Clause>? = none, operands = List<Operand>()
+  var scope = Scope.only_matches, position = Position.in_chmod
+  for word in arguments {
+    if position is :in_chmod and word.text == "--" {
+      position = :after_dashes
+    } else if position is :in_chmod and word.text == "-R" {
+      scope = :everything
+    } else if clauses is none {
+      clauses = read_change(word, position)
+    } else {
+      operands.push(read_operand(word, position))
+    }
+  }
+
+  if operands.is_empty() { fail Problem.form(:chmod) }
+  Chmod { clauses: clauses else fail Problem.form(:chmod), scope, operands }
+}
+
+fn read_find(arguments: [Word]) -> Chmod {
+  end = arguments.find_where(word => word.text == "-type") else fail Problem.form(:find)
+  tests = arguments[end..].map(word => word.text.utf8_lossy())
+  if end == 0 or tests[..] is not ["-type", "f" | "d", "-exec", "chmod", _, `{}`, "+" | ";"] {
+    fail Problem.form(:find)
+  }
+
+  Chmod {
+    operands: arguments[..end].map(word => read_operand(word, :in_find)),
+    scope: if tests[1] == "f" { :regular_files } else { :directories },
+    clauses: read_change(arguments[end + 4], :in_chmod),
+  }
+}
+
+// chmod takes -w for a change, but --w and -v for options.
+fn read_change(word: Word, position: Position) -> List<Clause> {
+  text = word.text.utf8_lossy()
+  if position.takes_for_option(text) and not change_signs.has(text[1]) { fail Problem.option(text) }
+  syntax.parse(text) catch bad { fail Problem.change(bad) }
+}
+
+// What chmod lets follow the dash that a change begins with.
+const change_signs = ascii_set("rwxXstugoa,+=01234567")
+
+fn read_operand(word: Word, position: Position) -> Operand {
+  if position.takes_for_option(word.text) { fail Problem.option(word.text.utf8_lossy()) }
+  Operand { target: Target(word), position }
+}
+
+fn read_mask(arguments: [Word]) -> Mask? {
+  [word] = arguments else return none
+  Mask.of(try modes.from_octal(try word.text.utf8()))
+}
+
+fn read_folder(arguments: [Word]) -> Target? {
+  [word] = arguments else return none
+  if word.text.starts_with("-") or not word.stars.is_empty() { none } else { Target(word) }
+}
+
+fn names_a_command(line: [u8]) -> Bool {
+  has_word(line, "chmod") or has_word(line, "umask") or has_word(line, "cd")
+}
+
+// Whether `word` is in the line, with no letter or digit beside it.
+fn has_word(line: [u8], word: [u8]) -> Bool {
+  for at in 0..line.size {
+    if line[at..].starts_with(word)
+        and not ends_with_letter_or_digit(line[..at])
+        and not starts_with_letter_or_digit(line[at + word.size..]) {
+      return true
+    }
+  }
+
+  false
+}
+
+fn starts_with_letter_or_digit(text: [u8]) -> Bool {
+  first = text.first() else return false
+  if first < 0x80 { return first.is_letter() or first.is_digit() }
+  text.decode_char(0) is some((char, _)) and is_letter_or_digit(char)
+}
+
+fn ends_with_letter_or_digit(text: [u8]) -> Bool {
+  last = text.last() else return false
+  if last < 0x80 { return last.is_letter() or last.is_digit() }
+  [2, 3, 4].any(size => {
+    text.decode_char(text.size - size) is some((char, used))
+      and used == size
+      and is_letter_or_digit(char)
+  })
+}
+
+fn is_letter_or_digit(char: Char) -> Bool { unicode.is_letter(char) or unicode.is_digit(char) }
