@@ -44,10 +44,20 @@ pub BadLine is Shown {
 }
 
 // What a line says of its file. The name has any heading's folder in front. It's kept as bytes,
-// since different names that aren't UTF-8 can be shown as the same text.
-data Listed { name: List<u8>, kind: Kind?, mode: Mode }
+// since different names that aren't UTF-8 can be shown as the same text. Its last `arrow_size`
+// bytes say where a link leads.
+data Listed { name: List<u8>, kind: Kind?, mode: Mode, arrow_size: Size = 0 }
 
 pub fn parse(text: [u8]) -> List<Entry> { entries_of(read_files(text)) }
+
+// Each entry has a path, which is its name as bytes, without a link's ` -> target`.
+pub data Listing { entries: List<Entry>, paths: List<List<u8>> }
+
+pub fn parse_with_paths(text: [u8]) -> Listing {
+  files = read_files(text)
+  paths = files.map(file => copy file.name[..file.name.size - file.arrow_size])
+  Listing { entries: entries_of(files), paths }
+}
 
 // Whether `name` is that of something in `folder`, any number of levels down.
 spec fn is_under(name: [u8], folder: [u8]) -> Bool { name.starts_with(folder + "/") }
@@ -162,7 +172,13 @@ fn read_file(line: [u8], folder: [u8]) -> Listed {
   // The line's own kind and mode don't depend on finding the date, so any layout is taken.
   if field.kind is some(kind) {
     name = after_details(rest) else rest.trim_start()
-    return Listed { name: concat([folder, name]), kind, mode: field.mode }
+    arrow_size = if kind is :link and name.find_bytes(" -> ") is some(at) {
+      name.size - at
+    } else {
+      0
+    }
+
+    return Listed { name: concat([folder, name]), kind, mode: field.mode, arrow_size }
   }
 
   // `ls` always gives the kind, so the rest is just a name. A stray blank after its slash can't be

@@ -321,3 +321,11 @@ test "a file isn't made a directory by another name that's only shown alike" {
 test "a heading with no files below it doesn't make a directory" {
   expect parse("600 a\na:\ntotal 0") == [Entry { name: "a", kind: :file, mode: 0o600 }]
 }
+
+test "a link's path ends before its own first arrow, and no other path is cut" {
+  text =
+    "lrwxrwxrwx a -> b -> c\n-rw------- d -> e\n644 f -> g\nh -> i:\ntotal 0\nlrwxrwxrwx j -> k"
+  expect parse_with_paths(text).entries == parse(text)
+  expect parse_with_paths(text).paths.map(path => path.utf8_lossy())
+    == ["a", "d -> e", "f -> g", "h -> i/j"]
+}
