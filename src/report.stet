@@ -1,4 +1,4 @@
-// Lays out what the explain command prints.
+// Lays out what the explain command prints. The preview command shares its parts.
 
 import printf
 import ./actions { Action, Context, Mask }
@@ -20,16 +20,21 @@ pub spec fn mode_left(entry: Entry, chain: [Action], mask: Mask) -> Mode {
 
 // A row for each entry, in order, and then a count of those whose mode `chain` changes.
 pub spec fn table_of(entries: [Entry], chain: [Action], mask: Mask) -> [u8] {
-  changed = entries.count(entry => mode_left(entry, chain, mask) != entry.mode)
-  noun = if entries.size == 1 { " mode" } else { " modes" }
+  table_from(entries, entries.map(entry => mode_left(entry, chain, mask)))
+}
+
+// The same, where each entry is left with the mode at its own position in `finals`.
+pub spec fn table_from(entries: [Entry], finals: [Mode]) -> [u8] {
+  positions = range_list(0, min(entries.size, finals.size))
   "Before               After            Name\n"
-    + entries.flat_map(entry => row(entry, mode_left(entry, chain, mask)).bytes)
+    + positions.flat_map(at => row(entries[at], finals[at]).bytes)
     + "\n"
-    + decimal_with_commas(changed)
-    + " of "
-    + decimal_with_commas(entries.size)
-    + noun
-    + " would change.\n"
+    + count_of(positions.count(at => finals[at] != entries[at].mode), entries.size)
+}
+
+pub spec fn count_of(changed: Int, total: Int) -> [u8] {
+  noun = if total == 1 { " mode" } else { " modes" }
+  decimal_with_commas(changed) + " of " + decimal_with_commas(total) + noun + " would change.\n"
 }
 
 // `entries` is none if no listing was given.
@@ -44,14 +49,9 @@ pub fn report(clauses: [Clause], masks: Masks, entries: List<Entry>?) -> Text {
     result.bytes.ends_with(table_of(files, syntax.chain_of(clauses), stated_mask))
   }
 
-  mask = if masks is :only(given) { given } else { usual_mask }
-  var text = "Creation mask: {modes.to_short_octal(mask)}"
-  text.add(if masks is :every_mask { " (assumed)\n\n" } else { "\n\n" })
-
-  for clause in clauses {
-    text.add("{clause.text}\n")
-    for line in explain.explain(clause, mask) { text.add("  {line}\n") }
-  }
+  mask = mask_in(masks)
+  var text = mask_line(masks) + "\n"
+  for line in clause_lines(clauses, mask) { text.add("{line}\n") }
 
   collapsed = collapse.collapse(syntax.actions_in(clauses), masks)
   if clauses.size > 1 { text.add("\n" + collapsed_line(collapsed, masks)) }
@@ -59,6 +59,26 @@ pub fn report(clauses: [Clause], masks: Masks, entries: List<Entry>?) -> Text {
   // The collapsed chain has the same effect, and is far quicker if the chain is long.
   if entries is some(files) { text.add("\n" + before_and_after(files, collapsed, mask)) }
   text
+}
+
+pub fn mask_in(masks: Masks) -> Mask {
+  if masks is :only(given) { given } else { usual_mask }
+}
+
+pub fn mask_line(masks: Masks) -> Text {
+  remark = if masks is :every_mask { " (assumed)" } else { "" }
+  "Creation mask: {modes.to_short_octal(mask_in(masks))}{remark}\n"
+}
+
+// Each clause, with its explanation under it.
+pub fn clause_lines(clauses: [Clause], mask: Mask) -> List<Text> {
+  var lines = List<Text>()
+  for clause in clauses {
+    lines.push(clause.text)
+    for line in explain.explain(clause, mask) { lines.push("  {line}") }
+  }
+
+  lines
 }
 
 fn collapsed_line(collapsed: [Action], masks: Masks) -> Text {
@@ -72,18 +92,28 @@ fn collapsed_line(collapsed: [Action], masks: Masks) -> Text {
 fn before_and_after(entries: [Entry], chain: [Action], mask: Mask) -> Text {
   claim result == table_of(entries, chain, mask)
 
+  mode_table(entries, entries.map(entry => mode_after(entry, chain, mask)))
+}
+
+pub fn mode_table(entries: [Entry], finals: [Mode]) -> Text {
+  require finals.size == entries.size
+  claim result == table_from(entries, finals)
+
   var text = "Before               After            Name\n", changed = 0
   for at, entry in entries {
     invariant text
       == "Before               After            Name\n"
-        + entries[..at].flat_map(done => row(done, mode_left(done, chain, mask)).bytes)
+        + range_list(0, at).flat_map(done => row(entries[done], finals[done]).bytes)
 
-    after = mode_after(entry, chain, mask)
-    if after != entry.mode { changed += 1 }
-    text.add(row(entry, after))
+    if finals[at] != entry.mode { changed += 1 }
+    text.add(row(entry, finals[at]))
   }
 
-  text + "\n{changed.with_commas()} of {entries.size.with_noun("mode", "modes")} would change.\n"
+  text + "\n" + count_line(changed, entries.size)
+}
+
+pub fn count_line(changed: Int, total: Int) -> Text {
+  "{changed.with_commas()} of {total.with_noun("mode", "modes")} would change.\n"
 }
 
 fn row(entry: Entry, after: Mode) -> Text {
