@@ -8,6 +8,7 @@ import ./effects { Masks }
 import ./grammar
 import ./listing { Entry }
 import ./modes
+import ./preview
 import ./report
 import ./syntax { Clause }
 import ./translate
@@ -16,12 +17,14 @@ import ./translate
 claim never uses files except [files.read]
 claim never uses programs
 
-// Translates, explains and collapses Unix file modes, without touching any file.
+// Translates, explains, collapses and previews Unix file modes, without touching any file.
 type Command =
   | translate(modes: Words)  // show each mode in octal, listing and symbolic form
   // say what each clause does, and show modes before and after
   | explain(changes: Words, ExplainOptions)
   | collapse(changes: Words, CollapseOptions)  // write a chain of changes as one expression
+  // show what a deployment script's lines of chmod would do
+  | preview(script: cli.FileOrDash, PreviewOptions)
 
 data ExplainOptions {
   umask: Umask?,             // the creation mask. Without it, 022 is assumed
@@ -30,6 +33,11 @@ data ExplainOptions {
 
 data CollapseOptions {
   umask: Umask?,  // the creation mask. Without it, the expression holds under every mask
+}
+
+data PreviewOptions {
+  umask: Umask?,            // the creation mask at the start. Without it, 022 is assumed
+  listing: cli.FileOrDash,  // lines from ls -l, or with a mode and a name
 }
 
 // These are AnyText because a mode or a change may begin with a dash.
@@ -50,6 +58,15 @@ Umask is FromText {
 Command is cli.Cli
 ExplainOptions is cli.Cli { umask as "--umask MASK", listing as "--listing FILE" }
 CollapseOptions is cli.Cli { umask as "--umask MASK" }
+PreviewOptions is cli.Cli { umask as "--umask MASK", listing as "--listing FILE" }
+
+data Answer { text: Text, exit_code: u8 = 0 }
+
+type OneInput {}
+
+OneInput is Shown {
+  fn text(self) -> LogLine { "the script and the listing can't both be -" }
+}
 
 fn masks_for(umask: Umask?) -> Masks {
   if umask is some(given) { :only(given.mask) } else { :every_mask }
@@ -74,16 +91,25 @@ fn clauses_of(changes: Words) -> List<Clause> {
   clauses
 }
 
-fn read_listing(file: cli.FileOrDash) -> List<Entry> {
-  listing.parse(io.reader_or_stdin(file.path()).read_all())
+fn read_input(file: cli.FileOrDash) -> List<u8> { io.reader_or_stdin(file.path()).read_all() }
+
+fn read_listing(file: cli.FileOrDash) -> List<Entry> { listing.parse(read_input(file)) }
+
+fn preview_script(script: cli.FileOrDash, options: PreviewOptions) -> Answer {
+  if script.path() is none and options.listing.path() is none { fail OneInput {} }
+
+  script_text = read_input(script)
+  listed = listing.parse_with_paths(read_input(options.listing))
+  shown = preview.preview(script_text, listed, masks_for(options.umask))
+  Answer { text: shown.text, exit_code: if shown.has_unlisted_target { 1 } else { 0 } }
 }
 
-fn answer(command: Command) -> Text {
+fn answer(command: Command) -> Answer {
   // collapse takes any valid changes, and answers with one line that does the same as them all.
   claim if command is :collapse(changes, _) { succeeds == are_valid(changes) }
   claim if command is :collapse(changes, options) and succeeds {
     masks: Masks = if options.umask is some(given) { :only(given.mask) } else { :every_mask }
-    result.bytes.strip_suffix("\n") is some(line)
+    result.text.bytes.strip_suffix("\n") is some(line)
       and collapse.does_the_same(line, chain_in(changes), masks)
       and collapse.has_no_useless_clause(line, masks)
   }
@@ -92,10 +118,10 @@ fn answer(command: Command) -> Text {
   claim if command is :explain(changes, options) and options.listing is not none and succeeds {
     mask = if options.umask is some(given) { given.mask } else { 0o022 }
     last read_listing(_) returned entries
-      and result.bytes.ends_with(report.table_of(entries, chain_in(changes), mask))
+      and result.text.bytes.ends_with(report.table_of(entries, chain_in(changes), mask))
   }
 
-  match command {
+  text = match command {
     :translate(words) => words.map(word => translate.all_forms(word.text())).join("")
     :explain(changes, options) => {
       clauses = clauses_of(changes)
@@ -107,15 +133,18 @@ fn answer(command: Command) -> Text {
       collapsed = collapse.collapse(syntax.actions_in(clauses_of(changes)), masks)
       collapse.expression(collapsed, masks) + "\n"
     }
+    :preview(script, options) => return preview_script(script, options)
   }
+
+  Answer { text }
 }
 
 fn main() -> u8 {
   command = cli.read<Command>("filemode") catch e { return cli.report(e) }
 
   // The whole answer is worked out first, so that a mistake leaves no partial output.
-  text = answer(command) catch e { return io.report(2, "filemode: {e}") }
-  io.write_stdout(text) catch e { return io.report(3, "filemode: output was lost: {e}") }
+  answered = answer(command) catch e { return io.report(2, "filemode: {e}") }
+  io.write_stdout(answered.text) catch e { return io.report(3, "filemode: output was lost: {e}") }
 
-  0
+  answered.exit_code
 }

@@ -3,7 +3,9 @@ import server/scenarios { CommandResult, run_command, write_file }
 
 fn with_tool(scene: fn()) { scenarios.run(main, autostart: false, scene) }
 
-fn prints(lines: [Str]) -> CommandResult { CommandResult { stdout: lines.join("\n") + "\n" } }
+fn text_of(lines: [Str]) -> Text { lines.join("\n") + "\n" }
+
+fn prints(lines: [Str]) -> CommandResult { CommandResult { stdout: text_of(lines) } }
 
 fn refuses(message: Str) -> CommandResult {
   CommandResult { exit_code: 2, stderr: "filemode: {message}\n" }
@@ -261,5 +263,302 @@ test "names are compared with their headings' folders in front" with scenarios {
       "",
       "1 of 4 modes would change.",
     ]
+  })
+}
+
+test "preview gives each line its own targets, under the mask then in force" with scenarios {
+  with_tool(() => {
+    write_file("deploy.sh", text_of([
+      "#!/bin/sh",
+      "set -e",
+      "",
+      "chmod -R u+rwX,go-w site",
+      "sudo chmod 600 ./site/private/key   # keep it secret",
+      "umask 027",
+      "chmod +x site/bin/*.sh",
+    ]))
+
+    write_file("files", text_of([
+      "drwxrwxrwx site",
+      "-rw-rw-rw- site/index.html",
+      "drwxrwsr-x site/private",
+      "-rw-r--r-- site/private/key",
+      "drwxr-xr-x site/bin",
+      "-rw-r--r-- site/bin/run.sh",
+      "-rw-r--r-- site/bin/.old.sh",
+      "-rw-rw-rw- site.old/index.html",
+    ]))
+
+    stdout = text_of([
+      "Creation mask: 022 (assumed)",
+      "",
+      "Line 2: set -e",
+      "  skipped",
+      "Line 4: chmod -R u+rwX,go-w site",
+      "  u+rwX",
+      "    owner: add read, write and conditional execute",
+      "    (conditional execute is only for directories, and files that already have an execute bit)",
+      "  go-w",
+      "    group and others: remove write",
+      "  3 of 7 modes would change.",
+      "Line 5: sudo chmod 600 ./site/private/key   # keep it secret",
+      "  600",
+      "    owner: set to read and write",
+      "    group and others: set to no permissions",
+      "    clear set-user-ID and set-group-ID, except on a directory",
+      "    clear the sticky bit",
+      "  1 of 1 mode would change.",
+      "Line 6: umask 027",
+      "Line 7: chmod +x site/bin/*.sh",
+      "  +x",
+      "    owner and group: add execute",
+      "    (no class is named, so the creation mask holds back write for group; read, write and execute for others)",
+      "  1 of 1 mode would change.",
+      "",
+      "Before               After            Name",
+      "0777 drwxrwxrwx  ->  0755 drwxr-xr-x  site",
+      "0666 -rw-rw-rw-  ->  0644 -rw-r--r--  site/index.html",
+      "2775 drwxrwsr-x  ->  2755 drwxr-sr-x  site/private",
+      "0644 -rw-r--r--  ->  0600 -rw-------  site/private/key",
+      "0755 drwxr-xr-x  ==  0755 drwxr-xr-x  site/bin",
+      "0644 -rw-r--r--  ->  0754 -rwxr-xr--  site/bin/run.sh",
+      "0644 -rw-r--r--  ==  0644 -rw-r--r--  site/bin/.old.sh",
+      "0666 -rw-rw-rw-  ==  0666 -rw-rw-rw-  site.old/index.html",
+      "",
+      "5 of 8 modes would change.",
+    ])
+
+    expect run_command("preview deploy.sh --listing files") == CommandResult { stdout }
+  })
+}
+
+test "preview follows cd and find, on a listing from standard input" with scenarios {
+  with_tool(() => {
+    write_file("deploy.sh", text_of([
+      "cd /srv/app",
+      `find . -type d -exec chmod 755 {} +`,
+      `sudo find . -type f -exec chmod go-w {} \;`,
+      "cd data",
+      "chmod g+w ../log*/",
+    ]))
+
+    input = text_of([
+      "drwxrws--- /srv/app",
+      "drwx------ /srv/app/data",
+      "-rw-rw-rw- /srv/app/data/a.csv",
+      "prw-rw-rw- /srv/app/pipe",
+      "lrwxrwxrwx /srv/app/latest",
+      "drwxr-xr-x /srv/app/logs",
+      "-rw-r--r-- /srv/app/login.php",
+      "-rw-rw-rw- srv/app/other",
+    ])
+
+    stdout = text_of([
+      "Creation mask: 022 (assumed)",
+      "",
+      "Line 1: cd /srv/app",
+      `Line 2: find . -type d -exec chmod 755 {} +`,
+      "  755",
+      "    owner: set to read, write and execute",
+      "    group and others: set to read and execute",
+      "    clear set-user-ID and set-group-ID, except on a directory",
+      "    clear the sticky bit",
+      "  2 of 3 modes would change.",
+      `Line 3: sudo find . -type f -exec chmod go-w {} \;`,
+      "  go-w",
+      "    group and others: remove write",
+      "  1 of 2 modes would change.",
+      "Line 4: cd data",
+      "Line 5: chmod g+w ../log*/",
+      "  g+w",
+      "    group: add write",
+      "  1 of 1 mode would change.",
+      "",
+      "Before               After            Name",
+      "2770 drwxrws---  ->  2755 drwxr-sr-x  /srv/app",
+      "0700 drwx------  ->  0755 drwxr-xr-x  /srv/app/data",
+      "0666 -rw-rw-rw-  ->  0644 -rw-r--r--  /srv/app/data/a.csv",
+      "0666 prw-rw-rw-  ==  0666 prw-rw-rw-  /srv/app/pipe",
+      "0777 lrwxrwxrwx  ==  0777 lrwxrwxrwx  /srv/app/latest  (a link's own mode never changes)",
+      "0755 drwxr-xr-x  ->  0775 drwxrwxr-x  /srv/app/logs",
+      "0644 -rw-r--r--  ==  0644 -rw-r--r--  /srv/app/login.php",
+      "0666 -rw-rw-rw-  ==  0666 -rw-rw-rw-  srv/app/other",
+      "",
+      "4 of 8 modes would change.",
+    ])
+
+    expect run_command("preview deploy.sh --listing -", input: input) == CommandResult { stdout }
+  })
+}
+
+test "preview reaches each row that ls -laR has for a directory" with scenarios {
+  with_tool(() => {
+    write_file("deploy.sh", text_of([
+      "chmod o-rx -R site/",
+      "chmod g+w site",
+      "chmod g+s site/css",
+    ]))
+
+    write_file("files", text_of([
+      "site:",
+      "total 16",
+      "drwxr-xr-x 1 ann staff 12 Jan  6 05:58 .",
+      "drwxr-xr-x 1 ann staff 12 Jan  6 05:58 ..",
+      "drwxr-xr-x 1 ann staff 12 Jan  6 05:58 css",
+      "lrwxrwxrwx 1 ann staff 12 Jan  6 05:58 home -> index.html",
+      "-rw-r--r-- 1 ann staff 12 Jan  6 05:58 index.html",
+      "",
+      "site/css:",
+      "total 12",
+      "drwxr-xr-x 1 ann staff 12 Jan  6 05:58 .",
+      "drwxr-xr-x 1 ann staff 12 Jan  6 05:58 ..",
+      "-rw-r--r-- 1 ann staff 12 Jan  6 05:58 a.css",
+    ]))
+
+    stdout = text_of([
+      "Creation mask: 022 (assumed)",
+      "",
+      "Line 1: chmod o-rx -R site/",
+      "  o-rx",
+      "    others: remove read and execute",
+      "  6 of 6 modes would change.",
+      "Line 2: chmod g+w site",
+      "  g+w",
+      "    group: add write",
+      "  2 of 2 modes would change.",
+      "Line 3: chmod g+s site/css",
+      "  g+s",
+      "    group: add set-group-ID",
+      "  2 of 2 modes would change.",
+      "",
+      "Before               After            Name",
+      "0755 drwxr-xr-x  ->  0770 drwxrwx---  site/.",
+      "0755 drwxr-xr-x  ==  0755 drwxr-xr-x  site/..",
+      "0755 drwxr-xr-x  ->  2750 drwxr-s---  site/css",
+      "0777 lrwxrwxrwx  ==  0777 lrwxrwxrwx  site/home -> index.html  (a link's own mode never changes)",
+      "0644 -rw-r--r--  ->  0640 -rw-r-----  site/index.html",
+      "0755 drwxr-xr-x  ->  2750 drwxr-s---  site/css/.",
+      "0755 drwxr-xr-x  ->  0770 drwxrwx---  site/css/..",
+      "0644 -rw-r--r--  ->  0640 -rw-r-----  site/css/a.css",
+      "",
+      "6 of 8 modes would change.",
+    ])
+
+    expect run_command("preview deploy.sh --listing files") == CommandResult { stdout }
+  })
+}
+
+test "preview names the targets that reach no row, and changes a row once for each that does"
+    with scenarios {
+  with_tool(() => {
+    write_file("files", text_of([
+      "775 my docs",
+      "666 my docs/cv.txt",
+      "666 my docs/old/cv.txt",
+      "666 a*",
+      "666 ab",
+      "640 web/a#1",
+      "640 web/b",
+    ]))
+
+    input = text_of([
+      `mkdir -p "$HOME/abcd"`,
+      `  chmod -w 'my docs'/* "a*" "web" logs/*.log`,
+      "chmod -R -- o=g,g=u web web/a#1",
+    ])
+
+    stdout = text_of([
+      "Creation mask: 002",
+      "",
+      `Line 1: mkdir -p "$HOME/abcd"`,
+      "  skipped",
+      `Line 2: chmod -w 'my docs'/* "a*" "web" logs/*.log`,
+      "  -w",
+      "    owner and group: remove write",
+      "    (no class is named, so the creation mask holds back write for others)",
+      "  nothing listed for web",
+      "  nothing listed for logs/*.log",
+      "  2 of 2 modes would change.",
+      "Line 3: chmod -R -- o=g,g=u web web/a#1",
+      "  o=g",
+      "    others: set to the permissions that the group now has",
+      "    clear the sticky bit",
+      "  g=u",
+      "    group: set to the permissions that the owner now has",
+      "    clear set-group-ID, except on a directory",
+      "  2 of 2 modes would change.",
+      "",
+      "Before               After            Name",
+      "0775 drwxrwxr-x  ==  0775 drwxrwxr-x  my docs",
+      "0666 -rw-rw-rw-  ->  0446 -r--r--rw-  my docs/cv.txt",
+      "0666 -rw-rw-rw-  ==  0666 -rw-rw-rw-  my docs/old/cv.txt",
+      "0666 -rw-rw-rw-  ->  0446 -r--r--rw-  a*",
+      "0666 -rw-rw-rw-  ==  0666 -rw-rw-rw-  ab",
+      "0640 -rw-r-----  ->  0666 -rw-rw-rw-  web/a#1",
+      "0640 -rw-r-----  ->  0664 -rw-rw-r--  web/b",
+      "",
+      "4 of 7 modes would change.",
+    ])
+
+    expect run_command("preview - --listing files --umask 002", input: input)
+      == CommandResult { exit_code: 1, stdout }
+  })
+}
+
+fn preview_of(script: [Str], files: [Str]) -> CommandResult {
+  write_file("deploy.sh", text_of(script))
+  write_file("files", text_of(files))
+  run_command("preview deploy.sh --listing files")
+}
+
+test "preview refuses the first line that it can't follow, and says why" with scenarios {
+  with_tool(() => {
+    files = [
+      "drwxr-xr-x 1 ann staff 12 Jan  6 05:58 bin",
+      "lrwxrwxrwx 1 ann staff 12 Jan  6 05:58 current -> releases/5",
+      "drwxrwxrwx 1 ann staff 12 Jan  6 05:58 releases/5/uploads",
+    ]
+    through_link = refuses(`line 2 of the script: can't follow the link "current -> releases/5"`)
+    expect preview_of(["chmod 700 bin", "chmod -R go-w current/uploads"], files) == through_link
+    expect preview_of(["", "cd current", "chmod u+q bin"], files) == through_link
+
+    expect preview_of(
+      ["# chmod 777 is never right", "chmod 700 bin", `chmod 600 "$KEYS/id"`, "chmod u+q bin"],
+      ["drwxr-xr-x bin"],
+    ) == refuses(`line 3 of the script: sh treats $ specially, at "$KEYS/id"`)
+
+    run = ["-rw-r--r-- bin/run"]
+    expect preview_of(["echo start", "test -f bin/run && /bin/chmod +x bin/run"], run) == refuses(
+      "line 2 of the script: it has chmod, umask or cd, but not in a form that can be followed"
+    )
+    expect preview_of(["umask 077", "chmod -R u+w bin", "chmod 644 -v bin/run"], run)
+      == refuses("line 3 of the script: can't follow the option -v")
+  })
+}
+
+test "preview needs a script and a listing, and only one may be standard input" with scenarios {
+  with_tool(() => {
+    expect run_command("preview - --listing -")
+      == refuses("the script and the listing can't both be -")
+    expect run_command("preview gone --listing -") == refuses(`"gone": no such file or folder`)
+    expect run_command("preview -").exit_code == 2
+    expect preview_of(["cd a"], ["644"])
+      == refuses("line 1 of the listing: expected a file's name after the mode")
+  })
+}
+
+test "a line's count leaves out a row that its second change puts back" with scenarios {
+  with_tool(() => {
+    expect preview_of(["chmod o=u,u=g,g=o,o= a a b"], ["640 a", "640 b"]).stdout
+      .contains("\n  1 of 2 modes would change.\n")
+  })
+}
+
+test "a script keeps its tabs, and can't send control codes to the terminal" with scenarios {
+  with_tool(() => {
+    run = preview_of(["\tchmod\t+x a\u{1b}\r \t"], ["640 a"])
+    expect run.exit_code == 1
+    expect run.stdout.contains("\nLine 1: chmod\t+x a\u{fffd}\u{fffd}\n")
+    expect run.stdout.contains("\n  nothing listed for a\u{fffd}\u{fffd}\n  0 of 0 modes would")
   })
 }

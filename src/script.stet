@@ -1,5 +1,6 @@
 // Reads one line of a deployment script.
 
+import system
 import unicode
 import ./actions { Mask }
 import ./modes
@@ -35,11 +36,14 @@ pub table Form | usage: LogLine {
 pub Problem is Shown {
   fn text(self) -> LogLine {
     match self {
-      :shell(stop) => match stop.problem {
-        :special(byte) =>
-          "sh gives a special meaning to {[byte].utf8_lossy()}, in {stop.rest.utf8_lossy()}"
-        :open_quote => "a quote isn't closed, in {stop.rest.utf8_lossy()}"
-        :braces => "sh may expand the braces in {stop.rest.utf8_lossy()}"
+      :shell(stop) => {
+        rest = system.unquoted_line(stop.rest.utf8_lossy())
+        match stop.problem {
+          :special(byte) =>
+            "sh treats {system.unquoted_line([byte].utf8_lossy())} specially, at {rest}"
+          :open_quote => "a quote isn't closed, at {rest}"
+          :braces => "sh may expand the braces, at {rest}"
+        }
       }
       :change(bad) => "{bad}"
       :option(word) => "can't follow the option {word}"
