@@ -37,3 +37,22 @@ echo "500,000 shuffled names with no kinds took $(( $(date +%s) - start )) s"
 
 test "$(grep -c '^0755 drwxr-xr-x  ==  0755 drwxr-xr-x  site' out)" = 125000
 test "$(tail -n 1 out)" = '375,000 of 500,000 modes would change.'
+
+# On the same tree, 1,000 lines for single files and 20 for the whole of it.
+{
+  for round in 1 2 3 4 5; do
+    echo 'chmod -R u+rwX,go-w site'
+    echo 'chmod -R o-rx site/*'
+    echo 'find . -type d -exec chmod 2750 {} +'
+    echo 'find site -type f -exec chmod 640 {} \;'
+  done
+  grep -E 'entry-[2-4][0-9]{5}$' tree | head -n 1000 | sed 's/^755/chmod 600/'
+} > script
+
+start=$(date +%s)
+"$PROGRAM" preview script --listing tree > out
+echo "1,020 lines of a script on 500,000 rows took $(( $(date +%s) - start )) s"
+
+test "$(grep -c '^0755 drwxr-xr-x  ->  2750 drwxr-s---  site' out)" = 125000
+test "$(grep -c '^0755 -rwxr-xr-x  ->  0640 -rw-r-----  site' out)" = 374000
+test "$(grep -c '^0755 -rwxr-xr-x  ->  0600 -rw-------  site' out)" = 1000
