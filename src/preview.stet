@@ -8,7 +8,7 @@ import ./listing { Entry, Listing }
 import ./modes { Mode }
 import ./report
 import ./script { Chmod, Command }
-import ./syntax
+import ./syntax { Clause }
 import ./tree { Place, Tree }
 import ./shell
 
@@ -24,6 +24,17 @@ pub Refusal is Shown {
 data Run { modes: List<Mode>, mask: Mask, folder: Place, has_unlisted_target: Bool = false }
 
 pub fn preview(script_text: [u8], listed: Listing, masks: Masks) -> Preview {
+  // The report ends with a table in which a row that no target reached has kept its mode.
+  claim if succeeds {
+    last report.mode_table(entries, finals) returned shown_table
+      and entries == listed.entries
+      and finals.size == entries.size
+      and result.text.bytes.ends_with(shown_table)
+      and every row, entry in entries {
+        finals[row] == entry.mode or any Tree.reach(_, _, _, _) returned rows { rows.has(row) }
+      }
+  }
+
   files = Tree(listed)
   var run = Run {
     modes: listed.entries.map(entry => entry.mode),
@@ -35,6 +46,11 @@ pub fn preview(script_text: [u8], listed: Listing, masks: Masks) -> Preview {
 
   // As in sh, a carriage return doesn't end a line.
   for at, line in script_text.split('\n').list() {
+    invariant run.modes.size == listed.entries.size
+    invariant every row, entry in listed.entries {
+      run.modes[row] == entry.mode or any Tree.reach(_, _, _, _) returned rows { rows.has(row) }
+    }
+
     notes = run.take_line(line, files, listed.entries) catch problem {
       fail Refusal { number: at + 1, reason: "{problem}" }
     }
@@ -68,42 +84,110 @@ fn Run.follow(edit self, command: Command, files: Tree, entries: [Entry]) -> Tex
 }
 
 fn Run.change(edit self, chmod: Chmod, files: Tree, entries: [Entry]) -> Text {
+  require @modes.size == entries.size
+  claim @modes.size == entries.size and @mask == old @mask and @folder == old @folder
+
+  // Each target is looked for once, from the current folder.
+  claim before Tree.reach(_, folder, operand, scope) {
+    folder == old @folder
+      and scope == chmod.scope
+      and chmod.operands.get(Tree.reach.calls.size) == operand
+  }
+
+  claim if succeeds { Tree.reach.calls.size == chmod.operands.size }
+
+  // A row is changed once for each time that it's reached, under the mask that's in force.
+  claim if succeeds {
+    every row, entry in entries {
+      times = Tree.reach.calls.flat_map(call => call.result else []).count(each => each == row)
+      context = Context { is_directory: entry.kind is :directory, mask: @mask }
+      @modes[row] == repeated(syntax.chain_of(chmod.clauses), times, (old @modes)[row], context)
+    }
+  }
+
+  // So a row that isn't reached keeps its mode.
+  claim every row in 0..entries.size {
+    @modes[row] == (old @modes)[row] or any Tree.reach(_, _, _, _) returned rows { rows.has(row) }
+  }
+
   var notes = report.clause_lines(chmod.clauses, @mask).map(line => "  {line}\n").join("")
-  var rows = List<Int>()
+  var all_rows = List<Int>()
   for operand in chmod.operands {
+    invariant all_rows == Tree.reach.calls.flat_map(call => call.result else [])
+    invariant every row in all_rows {
+      any Tree.reach(_, _, _, _) returned found { found.has(row) }
+    }
+
     reached = files.reach(@folder, operand, chmod.scope)
     if reached.is_empty() {
       notes.add("  nothing listed for {shown(operand.target.text)}\n")
       @has_unlisted_target = true
     }
 
-    rows.append(reached)
+    all_rows.append(reached)
   }
 
-  // The collapsed chain has the same effect, and is far quicker if the chain is long.
-  chain = collapse.collapse(syntax.actions_in(chmod.clauses), :only(@mask))
-
-  var distinct = copy rows
-  distinct.sort_by_int(row => row)
-  distinct.dedup()
-  before = distinct.map(row => (row, @modes[row]))
-  change_rows(edit @modes, rows, entries, chain, @mask)
-  changed = before.count(((row, mode)) => @modes[row] != mode)
-  notes + "  " + report.count_line(changed, distinct.size)
+  count = change_rows(edit @modes, all_rows, entries, chmod.clauses, @mask)
+  notes + "  " + report.count_line(count.changed, count.reached)
 }
 
-// Runs `chain` on a row once for each time that it's in `rows`.
+// The mode that `times` runs of `chain` leave.
+spec fn repeated(chain: [Action], times: Int, mode: Mode, context: Context) -> Mode {
+  if times <= 0 { return mode }
+  actions.outcome(chain, repeated(chain, times - 1, mode, context), context)
+}
+
+data Count { changed: Int, reached: Int }
+
+// Changes a row once for each time that it's in `rows`.
 fn change_rows(
   edit current: List<Mode>,
   rows: [Int],
   entries: [Entry],
-  chain: [Action],
+  clauses: [Clause],
   mask: Mask,
-) {
-  for row in rows {
+) -> Count {
+  require current.size == entries.size
+  claim current.size == entries.size
+  claim every row, entry in entries {
+    context = Context { is_directory: entry.kind is :directory, mask }
+    current[row] == repeated(
+      syntax.chain_of(clauses),
+      rows.count(each => each == row),
+      (old current)[row],
+      context,
+    )
+  }
+
+  // Each row is counted once.
+  tested claim result.reached == range_list(0, entries.size).count(row => rows.has(row))
+  tested claim result.changed
+    == range_list(0, entries.size).count(row => current[row] != (old current)[row])
+
+  // The collapsed chain has the same effect, and is far quicker if the chain is long.
+  chain = collapse.collapse(syntax.actions_in(clauses), :only(mask))
+
+  var distinct = copy rows
+  distinct.sort_by_int(row => row)
+  distinct.dedup()
+  before = distinct.map(row => (row, current[row]))
+  for at, row in rows {
+    invariant current.size == entries.size
+    invariant every other, entry in entries {
+      context = Context { is_directory: entry.kind is :directory, mask }
+      current[other] == repeated(
+        syntax.chain_of(clauses),
+        rows[..at].count(each => each == other),
+        (old current)[other],
+        context,
+      )
+    }
+
     context = Context { is_directory: entries[row].kind is :directory, mask }
     current[row] = actions.apply_all(chain, current[row], context)
   }
+
+  Count { changed: before.count(((row, mode)) => current[row] != mode), reached: distinct.size }
 }
 
 // A tab is harmless, and is often between a script's words.

@@ -62,7 +62,31 @@ pub fn Position.takes_for_option(self, word: [u8]) -> Bool {
   }
 }
 
+// Whether `word` is somewhere in the line, with nothing beside it but ASCII signs and blanks.
+spec fn stands_alone(word: [u8], line: [u8]) -> Bool {
+  any at in 0..line.size {
+    line[at..].starts_with(word)
+      and (at == 0 or is_sign(line[at - 1]))
+      and (at + word.size == line.size or is_sign(line[at + word.size]))
+  }
+}
+
+spec fn is_sign(byte: u8) -> Bool {
+  byte < 0x80 and byte is not '0'..='9' | 'A'..='Z' | 'a'..='z'
+}
+
 pub fn read_line(line: [u8]) -> Line {
+  // A line with chmod, umask or cd is followed or refused, never skipped.
+  claim if succeeds and result is :skipped {
+    not stands_alone("chmod", line)
+      and not stands_alone("umask", line)
+      and not stands_alone("cd", line)
+  }
+
+  // Nor is it ignored, since only blank lines and comment lines are.
+  spec start = line.skip(0, ascii_set(" \t"))
+  claim (succeeds and result is :ignored) == (start == line.size or line[start] == '#')
+
   if shell.has_no_words(line) { return :ignored }
   if read_command(line) is some(command) { return :followed(command) }
   if names_a_command(line) { fail Problem.not_followed }
@@ -164,6 +188,8 @@ fn names_a_command(line: [u8]) -> Bool {
 
 // Whether `word` is in the line, with no letter or digit beside it.
 fn has_word(line: [u8], word: [u8]) -> Bool {
+  claim if stands_alone(word, line) { result }
+
   for at in 0..line.size {
     if line[at..].starts_with(word)
         and not ends_with_letter_or_digit(line[..at])
