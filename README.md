@@ -1,8 +1,8 @@
 # filemode
 
 Translates among the octal, symbolic and listing forms of Unix file modes, explains chmod changes,
-and collapses a chain of them into one expression. It follows GNU chmod, and never touches the files
-that it talks about.
+collapses a chain of them into one expression, and previews a deployment script. It follows GNU
+chmod, and never touches the files that it talks about.
 
 Build it with `stet build`, which writes tmp/main. The examples call that `filemode`.
 
@@ -62,6 +62,74 @@ A listing may join several runs of `ls`, and lines of your own. So take care wit
 - Files that follow an `ls -lR` with no `total` of their own, as from `ls -ld`, are taken to be in its
   last folder.
 
+## Preview a deployment script
+
+    $ cat deploy.sh
+    #!/bin/sh
+    set -e
+    chmod -R go-w site
+    umask 027
+    cd site
+    sudo chmod +x bin/*.sh logs   # make them runnable
+    $ find site -printf '%M %p\n' | filemode preview deploy.sh --listing -
+    Creation mask: 022 (assumed)
+
+    Line 2: set -e
+      skipped
+    Line 3: chmod -R go-w site
+      go-w
+        group and others: remove write
+      2 of 4 modes would change.
+    Line 4: umask 027
+    Line 5: cd site
+    Line 6: sudo chmod +x bin/*.sh logs   # make them runnable
+      +x
+        owner and group: add execute
+        (no class is named, so the creation mask holds back write for group; read, write and execute for others)
+      nothing listed for logs
+      1 of 1 mode would change.
+
+    Before               After            Name
+    0777 drwxrwxrwx  ->  0755 drwxr-xr-x  site
+    0666 -rw-rw-rw-  ->  0644 -rw-r--r--  site/index.html
+    0755 drwxr-xr-x  ==  0755 drwxr-xr-x  site/bin
+    0644 -rw-r--r--  ->  0754 -rwxr-xr--  site/bin/run.sh
+
+    3 of 4 modes would change.
+
+The listing and `--umask` are as for `explain`. The script or the listing may be `-`, but not both.
+Blank lines and comment lines are ignored, and these are followed, in order:
+
+    chmod [-R] [--] CHANGE TARGET...
+    find TARGET... -type f -exec chmod CHANGE {} +
+    umask OCTAL
+    cd FOLDER
+
+- `-R` may come anywhere before `--`, and other options are refused. find may have `-type d`, and may
+  end with `\;`. A `sudo` before chmod or find is ignored.
+- Blanks, quotes and a trailing comment work as in sh. Anything else that sh treats specially, such as
+  `$DIR`, `?`, `&&` or a backslash, is refused, except `*` in a target.
+- Any other line is skipped, but is refused if it has `chmod`, `umask` or `cd` with no letter or digit
+  beside it. A refusal names the first such line, and says why.
+- Targets and listed names are compared as paths, so `site`, `./site/` and `site//css/..` are the
+  same. An unquoted `*` matches any characters within one part of a path, but not a leading dot. A
+  target that ends with `/` matches only directories.
+- `-R` and find also reach all that's under a matching folder, listed or not, apart from links. A row
+  that two targets reach is changed twice.
+- chmod follows a link that it's given, so a target or a folder that matches a listed link, or passes
+  through one, is refused.
+
+A preview has these limits:
+- Skipped lines, such as `if` or `cp`, are taken to do nothing. Each line is read by itself, so one
+  that's inside an `if`, a loop, a function or a here-document is followed just once.
+- Hard links and unlisted links can't be seen. Nor can it be seen that a name that's listed through a
+  link is the same file as another.
+- Relative names in the listing start where the script starts. That folder's own path isn't known, so
+  `a` is never the same as `/srv/app/a` or `../app/a`. If the script begins with `cd /srv/app`, list
+  absolute paths.
+- Every chmod is taken to be allowed, as it is for root, and every folder that the script names is
+  taken to exist. A real `sudo` may also add to the creation mask.
+
 ## Collapse a chain
 
     $ filemode collapse a+x u+r u+w go-w a-x
@@ -85,8 +153,9 @@ same modes, but exits with 1 whenever the mask has made a difference.
 Whatever chmod takes as a change is a change, even `-u` or `--u`, and `--umask` has no short form. So
 `filemode collapse -u 022 u+x` collapses three changes, and prints `122`.
 
-The exit code is 0 for success, 2 for a wrong argument or listing, and 3 if output was lost. After a
-wrong argument or listing, nothing goes to standard output.
+The exit code is 0 for success, 1 if a target in a previewed script reached no row, 2 for a wrong
+argument or listing or a refused script, and 3 if output was lost. With 2, nothing goes to standard
+output.
 
 ## Other versions of chmod
 
@@ -131,11 +200,20 @@ A file's kind, once each line's name, mode and any kind have been read:
 - Any other is a directory if its name ends with `/`, or if a name anywhere in the listing begins with
   it and a `/`. Otherwise it's a regular file.
 
-The before-and-after table:
+The before-and-after table of `explain`:
 - It has one line for each entry that was read from the listing, in order.
 - A row shows, in octal and in letters, the entry's mode and the one that the changes as given would
   leave. That's under the mask on the report's first line, which is the one given, or else 022.
 - The arrow is `==` just where those two are equal, and the count at the end is of the other rows.
+
+Previewing a script:
+- Only blank lines and comment lines are ignored. Any other line is followed or refused, never
+  skipped, if it has `chmod`, `umask` or `cd` with nothing beside it but ASCII characters that aren't
+  letters or digits.
+- A line of chmod or find looks for each of its targets once, from the current folder. It changes a
+  row once for each time that the row is found, under the mask that's in force. Finding the rows is
+  only tested.
+- The report ends with a table of every row, in which a row that no target found has its listed mode.
 
 The program only reads files, and runs no other program.
 
@@ -152,6 +230,11 @@ The program only reads files, and runs no other program.
 - That the table is what GNU chmod leaves, that the two accept the same changes, and that chmod does
   the same with a printed expression as with its chain, and needs each of its clauses.
   test/against_chmod.py compares them on real files, and is skipped where chmod isn't GNU's.
+- That a preview's final modes are those that sh and GNU chmod leave. That takes in reading a script's
+  words and commands, following `umask` and `cd`, finding a target's rows and refusing links.
+  test/against_sh.py has dash run 300 drawn scripts on real trees, and is skipped without dash or
+  GNU's tools.
+- What a preview says under each line, with its count.
 - That the nine letters are the ones that `ls` shows for a mode, and that a row has its file's name
   and kind.
 - That an explanation is true. A test reads its English, does what it says, and compares the mode.
@@ -165,9 +248,11 @@ The program only reads files, and runs no other program.
 - The line that `translate` prints, for all 4,096 modes.
 - Reading the options, the messages and exit codes, and the rest of the layout.
 - Which clauses are merged, and speed. test/size.sh runs 50,000 clauses on 500,000 files, and reads a
-  shuffled tree of 500,000 names with no kinds.
+  shuffled tree of 500,000 names with no kinds. It previews 1,000 lines for single files and 20 for
+  the whole of that tree.
 
 ## What's checked as it runs
 
-package.stet lets the program read only the listing, and write no file. Indexes and sums that the
-compiler hasn't proved safe are checked too, and a failed check stops the program.
+package.stet lets the program read only the listing and its first operand, which is `preview`'s
+script, and write no file. Indexes and sums that the compiler hasn't proved safe are checked too, and
+a failed check stops the program.
