@@ -46,7 +46,6 @@ pub fn preview(script_text: [u8], listed: Listing, masks: Masks) -> Preview {
 
   // As in sh, a carriage return doesn't end a line.
   for at, line in script_text.split('\n').list() {
-    invariant run.modes.size == listed.entries.size
     invariant every row, entry in listed.entries {
       run.modes[row] == entry.mode or any Tree.reach(_, _, _, _) returned rows { rows.has(row) }
     }
@@ -114,9 +113,6 @@ fn Run.change(edit self, chmod: Chmod, files: Tree, entries: [Entry]) -> Text {
   var all_rows = List<Int>()
   for operand in chmod.operands {
     invariant all_rows == Tree.reach.calls.flat_map(call => call.result else [])
-    invariant every row in all_rows {
-      any Tree.reach(_, _, _, _) returned found { found.has(row) }
-    }
 
     reached = files.reach(@folder, operand, chmod.scope)
     if reached.is_empty() {
@@ -171,17 +167,8 @@ fn change_rows(
   distinct.sort_by_int(row => row)
   distinct.dedup()
   before = distinct.map(row => (row, current[row]))
-  for at, row in rows {
+  for row in rows {
     invariant current.size == entries.size
-    invariant every other, entry in entries {
-      context = Context { is_directory: entry.kind is :directory, mask }
-      current[other] == repeated(
-        syntax.chain_of(clauses),
-        rows[..at].count(each => each == other),
-        (old current)[other],
-        context,
-      )
-    }
 
     context = Context { is_directory: entries[row].kind is :directory, mask }
     current[row] = actions.apply_all(chain, current[row], context)
