@@ -1,14 +1,7 @@
 # Notes
 
 ## Open questions
-These are all about `preview`, where the ticket is silent or shells differ.
-- Should `.*` match `.` and `..`? It does here, as in dash and in bash before 5.2, so
-  `chmod -R 700 .*` reaches the folder above. A newer bash leaves those two out.
-- Should `{a,b}` and `{1..3}` be refused? They are, since bash expands them and dash doesn't.
-- Should a `cd` to a listed file that isn't a folder be refused? It is. sh would stay where it was,
-  and run the later lines there.
-- Should a `*` be refused if it puts a name such as `-w` where chmod or find would take it for an
-  option? It is. Writing `./*` avoids that.
+None.
 
 ## Rules that must always hold
 1. A capital X grants execute only to directories and to files that already have an execute bit.

@@ -108,12 +108,19 @@ Blank lines and comment lines are ignored, and these are followed, in order:
 - `-R` may come anywhere before `--`, and other options are refused. find may have `-type d`, and may
   end with `\;`. A `sudo` before chmod or find is ignored.
 - Blanks, quotes and a trailing comment work as in sh. Anything else that sh treats specially, such as
-  `$DIR`, `?`, `&&` or a backslash, is refused, except `*` in a target.
+  `$DIR`, `?`, `&&` or a backslash, is refused, except `*` in a target. So is a brace list, such as
+  `{a,b}` or `{1..3}`, since bash expands it and dash doesn't.
 - Any other line is skipped, but is refused if it has `chmod`, `umask` or `cd` with no letter or digit
   beside it. A refusal names the first such line, and says why.
 - Targets and listed names are compared as paths, so `site`, `./site/` and `site//css/..` are the
   same. An unquoted `*` matches any characters within one part of a path, but not a leading dot. A
   target that ends with `/` matches only directories.
+- `.*` matches `.` and `..`, as in dash and in bash before 5.2. So `chmod -R 700 .*` reaches the folder
+  above.
+- A `*` is refused if it yields a name such as `-w` where chmod or find would take that for an option.
+  Writing `./*` avoids that.
+- A `cd` to a listed file that isn't a folder is refused. sh would stay where it was, and run the later
+  lines there.
 - `-R` and find also reach all that's under a matching folder, listed or not, apart from links. A row
   that two targets reach is changed twice.
 - chmod follows a link that it's given, so a target or a folder that matches a listed link, or passes
