@@ -1,7 +1,10 @@
 # Notes
 
 ## Open questions
-None.
+- With `--combined`, should a row be marked if it was reached but has no expression? That happens
+  after `umask 027` and `chmod +u a`, since no expression does the same under the first line's mask,
+  022. Rule 3 forbids one that's only close. The row is printed as now, as the ticket says of a row
+  with no expression to show, so it ends like one that no target reached.
 
 ## Rules that must always hold
 1. A capital X grants execute only to directories and to files that already have an execute bit.
@@ -21,6 +24,9 @@ None.
     followed lines.
 13. A row that no target reaches keeps its mode.
 14. A line with chmod, umask or cd is followed or refused, never skipped.
+15. Under the mask on the report's first line, a row's combined expression has the same effect as all
+    the changes that reached the row, each under the mask that was in force for it.
+16. `--combined` changes nothing in a report but the ends of the table's rows.
 
 ## Other rules
 - `-rw-r--r--` is both a listing and a valid change. `translate` reads it as a listing. `explain` and
@@ -67,3 +73,5 @@ None.
 - A target such as `*/..`, which sh expands to several paths for one file, changes it once for each.
 - `..` holds the folder that the script starts in. That folder's name isn't known, so only a bare `*`
   matches it.
+- With `--combined`, a change that names no class is kept as it's written if it does the same under
+  the first line's mask as under its own. Otherwise its classes are named.
