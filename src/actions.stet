@@ -151,6 +151,27 @@ pub fn apply_all(chain: [Action], mode: Mode, context: Context) -> Mode {
   current
 }
 
+// An action in a script, with the creation mask that was in force for it.
+pub data Step { action: Action, mask: Mask }
+
+// The mode after each of `steps` in turn.
+pub spec fn outcome_of_steps(steps: [Step], mode: Mode, is_directory: Bool) -> Mode {
+  last = steps.last() else return mode
+  before = outcome_of_steps(steps[..steps.size - 1], mode, is_directory)
+  apply(last.action, before, Context { is_directory, mask: last.mask })
+}
+
+pub fn apply_steps(steps: [Step], mode: Mode, is_directory: Bool) -> Mode {
+  claim result == outcome_of_steps(steps, mode, is_directory)
+
+  var current = mode
+  for step in steps {
+    current = apply(step.action, current, Context { is_directory, mask: step.mask })
+  }
+
+  current
+}
+
 // chmod's rules, for one of the twelve bits. It shares no helper with `apply`, so keep them apart.
 pub spec fn is_set_after(action: Action, bit: Mode, mode: Mode, context: Context) -> Bool {
   was_set = (mode & bit) != 0

@@ -6,7 +6,7 @@
 
 part proofs/effects
 
-import ./actions { Action, Context, Mask, apply_all, outcome }
+import ./actions { Action, Context, Mask, Step, apply_all, apply_steps, outcome, outcome_of_steps }
 import ./modes { Mode }
 
 // The creation masks under which two chains have to agree.
@@ -49,6 +49,28 @@ fn agree_on_samples(a: [Action], b: [Action], mask: Mask) -> Bool {
   sample_modes.all(mode => {
     apply_all(a, mode, file) == apply_all(b, mode, file)
       and apply_all(a, mode, directory) == apply_all(b, mode, directory)
+  })
+}
+
+// Under `mask`, `chain` leaves every mode as `steps` do under their own masks.
+pub spec fn stands_for(chain: [Action], mask: Mask, steps: [Step]) -> Bool {
+  every mode: Mode {
+    every is_directory: Bool {
+      outcome(chain, mode, Context { is_directory, mask })
+        == outcome_of_steps(steps, mode, is_directory)
+    }
+  }
+}
+
+pub fn has_effect_of(chain: [Action], mask: Mask, steps: [Step]) -> Bool {
+  claim result == stands_for(chain, mask, steps)
+
+  proof samples_decide_for_steps(chain, mask, steps)
+  file = Context { is_directory: false, mask }
+  directory = Context { is_directory: true, mask }
+  sample_modes.all(mode => {
+    apply_all(chain, mode, file) == apply_steps(steps, mode, false)
+      and apply_all(chain, mode, directory) == apply_steps(steps, mode, true)
   })
 }
 

@@ -23,6 +23,18 @@ test "chains may agree under one mask and not under another" {
   expect not same("+w", "u+w")
 }
 
+fn under(mask: Mask, change: Str) -> List<Step> {
+  actions_of(change).map(action => Step { action, mask })
+}
+
+test "each step acts under its own mask" {
+  steps = under(0o077, "+x") + under(0o002, "+w")
+  expect has_effect_of(actions_of("u+wx,g+w"), 0o022, steps)
+  expect has_effect_of(actions_of("+wx,g+w"), 0o077, steps)
+  expect not has_effect_of(actions_of("+x,+w"), each(0o022, 0o077, 0o002), steps)
+  expect not has_effect_of(actions_of("00755"), 0o022, under(0o077, "755"))
+}
+
 expect fixed_mode(actions_of("a=rx,u+w,g+s")) == 0o2755
 expect fixed_mode(actions_of("u=rw,go=u,a+X")) == 0o666
 expect fixed_mode(actions_of(each("u+x", "u=rw,g=r", "=rw", "a=rX", "ug=rw,o+rwx"))) is none

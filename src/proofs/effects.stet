@@ -147,6 +147,83 @@ proof fn samples_decide(a: [Action], b: [Action], masks: Masks) {
   }
 }
 
+proof fn steps_keep_columns_apart(
+  steps: [Step],
+  column: Mode,
+  mode: Mode,
+  twin: Mode,
+  is_directory: Bool,
+) {
+  require is_column(column), agree_in(column, mode, twin)
+
+  claim agree_in(
+    column,
+    outcome_of_steps(steps, mode, is_directory),
+    outcome_of_steps(steps, twin, is_directory),
+  )
+
+  if steps.last() is some(last) {
+    spec before = steps[..steps.size - 1]
+    spec context = Context { is_directory, mask: last.mask }
+    steps_keep_columns_apart(before, column, mode, twin, is_directory)
+    action_keeps_columns_apart(
+      last.action,
+      column,
+      outcome_of_steps(before, mode, is_directory),
+      context,
+      outcome_of_steps(before, twin, is_directory),
+      context,
+    )
+  }
+}
+
+spec fn samples_match(chain: [Action], mask: Mask, steps: [Step]) -> Bool {
+  every mode in sample_modes {
+    outcome(chain, mode, Context { is_directory: false, mask })
+        == outcome_of_steps(steps, mode, false)
+      and outcome(chain, mode, Context { is_directory: true, mask })
+        == outcome_of_steps(steps, mode, true)
+  }
+}
+
+proof fn samples_match_a_column(
+  chain: [Action],
+  steps: [Step],
+  column: Mode,
+  mode: Mode,
+  context: Context,
+) {
+  require samples_match(chain, context.mask, steps), is_column(column)
+
+  claim agree_in(
+    column,
+    outcome(chain, mode, context),
+    outcome_of_steps(steps, mode, context.is_directory),
+  )
+
+  spec twin = sample_like(mode, column)
+  chain_keeps_columns_apart(chain, column, mode, context, twin, context)
+  steps_keep_columns_apart(steps, column, mode, twin, context.is_directory)
+}
+
+proof fn samples_decide_for_steps(chain: [Action], mask: Mask, steps: [Step]) {
+  claim samples_match(chain, mask, steps) == stands_for(chain, mask, steps)
+
+  if samples_match(chain, mask, steps) {
+    prove every mode: Mode {
+      every is_directory: Bool {
+        outcome(chain, mode, Context { is_directory, mask })
+          == outcome_of_steps(steps, mode, is_directory)
+      }
+    } by {
+      samples_match_a_column(chain, steps, 0o444, mode, Context { is_directory, mask })
+      samples_match_a_column(chain, steps, 0o222, mode, Context { is_directory, mask })
+      samples_match_a_column(chain, steps, 0o111, mode, Context { is_directory, mask })
+      samples_match_a_column(chain, steps, 0o7000, mode, Context { is_directory, mask })
+    }
+  }
+}
+
 spec fn samples_end_as(chain: [Action], fixed: Mode) -> Bool {
   every sample in sample_modes {
     every mode in sample_modes {
