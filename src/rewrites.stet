@@ -70,7 +70,7 @@ fn either(a: Letters, b: Letters) -> Letters {
   Letters { ..Letters.of_bits(a.bits() | b.bits()), capital_x: a.capital_x or b.capital_x }
 }
 
-fn without(a: Letters, b: Letters) -> Letters {
+pub fn without(a: Letters, b: Letters) -> Letters {
   Letters { ..Letters.of_bits(a.bits() & ~b.bits()), capital_x: a.capital_x and not b.capital_x }
 }
 
