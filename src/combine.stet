@@ -4,7 +4,7 @@ import ./actions { Action, Letters, Mask, Step, Who }
 import ./collapse
 import ./effects { has_effect_of, stands_for }
 import ./grammar
-import ./modes { Class }
+import ./modes { Class, Mode }
 import ./rewrites
 
 // `change` is the text of a valid change that does, under `mask`, all that `steps` do.
@@ -22,22 +22,65 @@ pub fn expression(steps: [Step], mask: Mask) -> Text? {
   collapse.expression(collapse.collapse(chain, :only(mask)), :only(mask))
 }
 
-// The chain is only proposed by the functions below, and is checked here.
+// No named class can add or remove a copy in just some of its bits, as `+u` does to the group under
+// the mask 027. The steps around it may still make one of these do the same.
+type Guess =
+  | whole_class     // Copy the bits that were held back too.
+  | nothing         // Copy none of them.
+  | no_class        // Leave it to the expression's own mask, by naming no class.
+  | cleared_source  // First clear those bits where they're copied from.
+
+// Each chain is only a proposal, and is checked here.
 fn restated(steps: [Step], mask: Mask) -> List<Action>? {
   claim if result is some(chain) { stands_for(chain, mask, steps) }
 
-  chain = steps.flat_map(step => restate(step, mask))
-  if has_effect_of(chain, mask, steps) { chain } else { none }
+  for guess in Guess.all {
+    chain = steps.flat_map(step => restate(step, mask, guess))
+    if has_effect_of(chain, mask, steps) { return chain }
+
+    mended = chain + settled_bits(steps)
+    if has_effect_of(mended, mask, steps) { return mended }
+  }
+
+  none
 }
 
-fn restate(step: Step, mask: Mask) -> List<Action> {
+// Adds the permissions that `steps` always leave, and removes those that they never do.
+fn settled_bits(steps: [Step]) -> List<Action> {
+  var always_set: Mode = 0o777, always_clear: Mode = 0o777
+  for mode in effects.sample_outcomes(steps) {
+    always_set &= mode
+    always_clear &= ~mode
+  }
+
+  Class.all.flat_map(class => [
+    Action.letters(Who.only(class), :add, Letters.of_bits(always_set & class.bits)),
+    Action.letters(Who.only(class), :remove, Letters.of_bits(always_clear & class.bits)),
+  ])
+}
+
+// Actions that do the work of `step` under `mask`. It only falls back on `guess` if it finds none.
+fn restate(step: Step, mask: Mask, guess: Guess) -> List<Action> {
   if step.mask == mask or has_effect_of([step.action], mask, [step]) { return [step.action] }
-  by_class(step)
+
+  Guess.all
+      .map(each => by_class(step, each))
+      .first_where(chain => has_effect_of(chain, mask, [step]))
+    else by_class(step, guess)
 }
 
-// Names each class in an action of its own, with just what the step's mask lets through.
-fn by_class(step: Step) -> List<Action> {
-  Class.all.sorted_by(class => goes_last(step, class)).flat_map(class => for_class(step, class))
+// Gives each class an action of its own, with just what the step's mask lets through.
+fn by_class(step: Step, guess: Guess) -> List<Action> {
+  var chain = List<Action>()
+  for class in Class.all.sorted_by(class => goes_last(step, class)) {
+    if guess is :no_class and step.action is :like(_, _, source) and source == class {
+      chain.push(step.action)
+    }
+
+    chain.append(for_class(step, class, guess))
+  }
+
+  chain
 }
 
 // A class has to wait if changing it would alter what the others see: the bits that they copy, or
@@ -47,7 +90,7 @@ fn goes_last(step: Step, class: Class) -> Bool {
   (step.mask & class.bits & modes.execute_bits) != 0
 }
 
-fn for_class(step: Step, class: Class) -> List<Action> {
+fn for_class(step: Step, class: Class, guess: Guess) -> List<Action> {
   who = Who.only(class)
   held = Letters.of_bits(step.mask & class.bits)
   allowed = Letters.of_bits(~step.mask & 0o777 & class.bits)
@@ -61,7 +104,16 @@ fn for_class(step: Step, class: Class) -> List<Action> {
     :like(_, operator, source) if held == Letters {} => [:like(who, operator, source)]
     :like(_, operator, _) if allowed == Letters {} => [:letters(who, operator, allowed)]
     :like(_, :set, source) => [:like(who, :set, source), :letters(who, :remove, held)]
-    :like(_, :remove, source) if source == class => [:letters(who, :remove, allowed)]
-    else => []
+    :like(_, operator, source) if source == class => if operator is :remove {
+      [:letters(who, :remove, allowed)]
+    } else {
+      []
+    }
+    :like(_, operator, source) => match guess {
+      :whole_class => [:like(who, operator, source)]
+      :nothing | :no_class => []
+      :cleared_source => [:letters(Who.only(source), :remove, held), :like(who, operator, source)]
+    }
+    :digits(_, _) => panic("digits do the same under every mask")
   }
 }

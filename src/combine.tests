@@ -37,10 +37,42 @@ test "so does a copy" {
 
 // The group gains the owner's read and execute, and keeps its own write.
 test "a copy that's added or removed within a part of a class may have no expression" {
-  expect expression(under(0o027, each("+u", "-u")), each(0o000, 0o022, 0o077)) is none
+  expect expression(under(0o027, "+u"), each(0o000, 0o022, 0o077)) is none
 }
 
-test "every other action has one, under every mask" {
+test "it has one if the expression's own mask can hold back the same bits" {
+  expect expression(under(0o002, "+u"), 0o022) == "g+u,+u"
+  expect expression(under(0o002, "-u"), 0o022) == "g-u,-u"
+}
+
+test "it has one if the steps around it settle what the mask held back, or what's copied" {
+  partial = under(0o027, "+u")
+  expect expression(partial + under(0o027, "600"), 0o022) == "600"
+  expect expression(partial + under(0o027, "g=o"), 0o022) == "g=o"
+  expect expression(partial + under(0o027, "g-w"), 0o022) == "g+u-w"
+  expect expression(partial + under(0o027, "g-rx"), 0o022) == "g-rx"
+  expect expression(under(0o022, "g-w") + partial, 0o022) == "g+u-w"
+  expect expression(under(0o022, "600") + partial, 0o022) == "640"
+  expect expression(under(0o022, "u=rw") + partial, 0o022) == "u=rw,g+r"
+  expect expression(under(0o022, "u+w") + partial, 0o022) == "u-w,g+u,u+w"
+
+  // This one settles the owner's bits by itself.
+  expect expression(under(0o027, "-u"), 0o022) == "u-w,ug-u"
+}
+
+test "an octal mode after any steps gives them one, and so does one before steps with no X" (
+  steps: List<Step>,
+  mode: Mode,
+  mask: Mask,
+) {
+  octal = under(mask, modes.to_octal(mode))
+  expect expression(steps + octal, mask) is not none
+
+  plain = steps.filter(step => step.action is not :letters(_, _, Letters { capital_x: true, .. }))
+  expect expression(octal + plain, mask) is not none
+}
+
+test "any action but such a copy has one, under every mask" {
   operator = each(Operator.all)
   for mask in u16(0)..512 {
     for choice in u16(0)..64 {

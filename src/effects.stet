@@ -74,6 +74,11 @@ pub fn has_effect_of(chain: [Action], mask: Mask, steps: [Step]) -> Bool {
   })
 }
 
+// A bit that's the same in all of these is the same whatever mode and kind `steps` start from.
+pub fn sample_outcomes(steps: [Step]) -> List<Mode> {
+  sample_modes.flat_map(mode => [apply_steps(steps, mode, false), apply_steps(steps, mode, true)])
+}
+
 // `chain` leaves every regular file with the mode `fixed`, whatever it had and whatever the mask.
 pub spec fn always_leaves(chain: [Action], fixed: Mode) -> Bool {
   every mode: Mode {
