@@ -38,6 +38,7 @@ data CollapseOptions {
 data PreviewOptions {
   umask: Umask?,            // the creation mask at the start. Without it, 022 is assumed
   listing: cli.FileOrDash,  // lines from ls -l, or with a mode and a name
+  combined: Bool,           // end each row with one expression for all the changes that reached it
 }
 
 // These are AnyText because a mode or a change may begin with a dash.
@@ -100,7 +101,7 @@ fn preview_script(script: cli.FileOrDash, options: PreviewOptions) -> Answer {
 
   script_text = read_input(script)
   listed = listing.parse_with_paths(read_input(options.listing))
-  shown = preview.preview(script_text, listed, masks_for(options.umask))
+  shown = preview.preview(script_text, listed, masks_for(options.umask), options.combined)
   Answer { text: shown.text, exit_code: if shown.has_unlisted_target { 1 } else { 0 } }
 }
 

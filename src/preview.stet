@@ -1,9 +1,10 @@
 // Follows a script line by line, on the modes of a listing, and reports what each line does.
 
 import printf
-import ./actions { Action, Context, Mask }
+import ./actions { Action, Context, Mask, Step }
 import ./collapse
 import ./effects { Masks }
+import ./history { History }
 import ./listing { Entry, Listing }
 import ./modes { Mode }
 import ./report
@@ -21,12 +22,18 @@ pub Refusal is Shown {
 }
 
 // How things stand between two lines. There's a mode for each row of the listing.
-data Run { modes: List<Mode>, mask: Mask, folder: Place, has_unlisted_target: Bool = false }
+data Run {
+  modes: List<Mode>,
+  history: History?,  // This is only kept for --combined.
+  mask: Mask,
+  folder: Place,
+  has_unlisted_target: Bool = false,
+}
 
-pub fn preview(script_text: [u8], listed: Listing, masks: Masks) -> Preview {
+pub fn preview(script_text: [u8], listed: Listing, masks: Masks, is_combined: Bool) -> Preview {
   // The report ends with a table in which a row that no target reached has kept its mode.
   claim if succeeds {
-    last report.mode_table(entries, finals) returned shown_table
+    last report.mode_table(entries, finals, _) returned shown_table
       and entries == listed.entries
       and finals.size == entries.size
       and result.text.bytes.ends_with(shown_table)
@@ -38,6 +45,7 @@ pub fn preview(script_text: [u8], listed: Listing, masks: Masks) -> Preview {
   files = Tree(listed)
   var run = Run {
     modes: listed.entries.map(entry => entry.mode),
+    history: if is_combined { History(listed.entries.size) } else { none },
     mask: report.mask_in(masks),
     folder: tree.start(),
   }
@@ -59,7 +67,8 @@ pub fn preview(script_text: [u8], listed: Listing, masks: Masks) -> Preview {
     }
   }
 
-  text.add("\n" + report.mode_table(listed.entries, run.modes))
+  expressions = run.history.map(kept => kept.expressions(report.mask_in(masks))) else []
+  text.add("\n" + report.mode_table(listed.entries, run.modes, expressions))
   Preview { text, has_unlisted_target: run.has_unlisted_target }
 }
 
@@ -121,6 +130,11 @@ fn Run.change(edit self, chmod: Chmod, files: Tree, entries: [Entry]) -> Text {
     }
 
     all_rows.append(reached)
+  }
+
+  if edit @history is some(kept) {
+    kept.record(all_rows, syntax.actions_in(chmod.clauses)
+      .map(action => Step { action, mask: @mask }))
   }
 
   count = change_rows(edit @modes, all_rows, entries, chmod.clauses, @mask)

@@ -20,14 +20,16 @@ pub spec fn mode_left(entry: Entry, chain: [Action], mask: Mask) -> Mode {
 
 // A row for each entry, in order, and then a count of those whose mode `chain` changes.
 pub spec fn table_of(entries: [Entry], chain: [Action], mask: Mask) -> [u8] {
-  table_from(entries, entries.map(entry => mode_left(entry, chain, mask)))
+  table_from(entries, entries.map(entry => mode_left(entry, chain, mask)), [])
 }
 
-// The same, where each entry is left with the mode at its own position in `finals`.
-pub spec fn table_from(entries: [Entry], finals: [Mode]) -> [u8] {
+// The same, where each entry has the mode and any expression at its own position in these lists.
+pub spec fn table_from(entries: [Entry], finals: [Mode], expressions: [Text?]) -> [u8] {
   positions = range_list(0, min(entries.size, finals.size))
   "Before               After            Name\n"
-    + positions.flat_map(at => row(entries[at], finals[at]).bytes)
+    + positions.flat_map(
+      at => row_with(entries[at], finals[at], expression_at(expressions, at)).bytes
+    )
     + "\n"
     + count_of(positions.count(at => finals[at] != entries[at].mode), entries.size)
 }
@@ -92,21 +94,23 @@ fn collapsed_line(collapsed: [Action], masks: Masks) -> Text {
 fn before_and_after(entries: [Entry], chain: [Action], mask: Mask) -> Text {
   claim result == table_of(entries, chain, mask)
 
-  mode_table(entries, entries.map(entry => mode_after(entry, chain, mask)))
+  mode_table(entries, entries.map(entry => mode_after(entry, chain, mask)), [])
 }
 
-pub fn mode_table(entries: [Entry], finals: [Mode]) -> Text {
+// `expressions` is empty if none were asked for.
+pub fn mode_table(entries: [Entry], finals: [Mode], expressions: [Text?]) -> Text {
   require finals.size == entries.size
-  claim result == table_from(entries, finals)
+  claim result == table_from(entries, finals, expressions)
 
   var text = "Before               After            Name\n", changed = 0
   for at, entry in entries {
     invariant text
-      == "Before               After            Name\n"
-        + range_list(0, at).flat_map(done => row(entries[done], finals[done]).bytes)
+      == "Before               After            Name\n" + range_list(0, at).flat_map(
+        done => row_with(entries[done], finals[done], expression_at(expressions, done)).bytes
+      )
 
     if finals[at] != entry.mode { changed += 1 }
-    text.add(row(entry, finals[at]))
+    text.add(row_with(entry, finals[at], expression_at(expressions, at)))
   }
 
   text + "\n" + count_line(changed, entries.size)
@@ -114,6 +118,15 @@ pub fn mode_table(entries: [Entry], finals: [Mode]) -> Text {
 
 pub fn count_line(changed: Int, total: Int) -> Text {
   "{changed.with_commas()} of {total.with_noun("mode", "modes")} would change.\n"
+}
+
+fn expression_at(expressions: [Text?], at: Int) -> Text? {
+  if expressions.get(at) is some(found) { found } else { none }
+}
+
+fn row_with(entry: Entry, after: Mode, expression: Text?) -> Text {
+  plain = row(entry, after)
+  if expression is some(text) { "{plain.trim_suffix("\n")}  [{text}]\n" } else { plain }
 }
 
 fn row(entry: Entry, after: Mode) -> Text {
