@@ -1,5 +1,8 @@
 #!/usr/bin/env python3
-"""Previews drawn scripts, has dash run them on real trees, and expects the same modes."""
+"""Previews drawn scripts, has dash run them on real trees, and expects the same modes.
+
+It also has chmod apply each row's combined expression, and expects those modes again.
+"""
 import os
 import random
 import re
@@ -25,7 +28,7 @@ LINES, STEPS = 6, 3
 TOP = os.path.abspath("/".join(["nest"] * (LINES * STEPS + 2)))
 
 NAMES = ["a", "ab", "a.sh", "b", "a b", ".a", "a*", "a#1", "it's", "é", "$x"]
-CHANGES = ["o=g,g=u", "go+X", "g+s", "755", "0700", "02750", "+t", "+rw", "go-rwx", "g=o,o=u,o-x"]
+CHANGES = ["o=g,g=u", "go+X", "g+s", "755", "0700", "02750", "+t", "+rw", "go-rwx", "g=o,o=u,o-x", "+u"]
 
 # Only root can go on after taking away its own access.
 IS_ROOT = os.geteuid() == 0
@@ -112,14 +115,42 @@ def modes_in(text):
     return re.findall(r"^[-dlp][-rwxsStT]{9}", text.decode(), re.MULTILINE)
 
 
-def preview(lines, before):
+def preview(lines, before, *options):
     with open("script", "w", encoding="utf-8") as script:
         script.write("\n".join(lines))
-    return subprocess.run([PROGRAM, "preview", "script", "--listing", "-"], input=before,
+    return subprocess.run([PROGRAM, "preview", "script", "--listing", "-", *options], input=before,
                           capture_output=True)
 
 
-followed = refused = 0
+def check_combined(lines, before, plain):
+    """Returns how many rows had an expression. `plain` is the run without --combined."""
+    run = preview(lines, before, "--combined")
+    head, table = run.stdout.decode().split(" Name\n")
+    ending = re.compile(r"  \[(\S+)\]$", re.MULTILINE)
+    assert run.returncode == plain.returncode, lines
+    assert f"{head} Name\n{ending.sub('', table)}" == plain.stdout.decode(), lines
+
+    os.mkdir("rows")
+    paths, wanted = {}, {}
+    for number, row in enumerate(table.splitlines()[:-2]):
+        mode, letters, arrow, final = row.split()[:4]
+        if found := ending.search(row):
+            path = f"rows/{number}"
+            os.mkdir(path) if letters.startswith("d") else open(path, "w").close()
+            os.chmod(path, int(mode, 8))
+            paths.setdefault(found[1], []).append(path)
+            wanted[path] = int(final, 8)
+        else:
+            assert arrow == "==" or re.search(r"umask.*\+u", "\n".join(lines), re.DOTALL), (lines, row)
+
+    for expression, group in paths.items():
+        subprocess.run(["chmod", "--", expression, *group], umask=0o022, check=True)
+    assert {path: os.stat(path).st_mode & 0o7777 for path in wanted} == wanted, f"{lines}:\n{table}"
+    shutil.rmtree("rows")
+    return len(wanted)
+
+
+followed = refused = combined = 0
 for _ in range(300):
     make_tree(TOP + "/0", 2)
     make_tree(TOP + "/other", 1)
@@ -149,7 +180,8 @@ for _ in range(300):
     subprocess.run(["dash", os.path.abspath("script")], cwd=start, umask=0o022, capture_output=True)
     shown = [row.split()[4] for row in run.stdout.decode().split(" Name\n")[1].splitlines()[:-2]]
     assert shown == modes_in(listing(command, start)), f"{lines} on\n{before.decode()}"
+    combined += check_combined(lines, before, run)
     followed += len(lines)
     shutil.rmtree("nest")
 
-assert followed > 1000 and refused > 50, (followed, refused)
+assert followed > 1000 and refused > 50 and combined > 1000, (followed, refused, combined)

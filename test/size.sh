@@ -56,3 +56,31 @@ echo "1,020 lines of a script on 500,000 rows took $(( $(date +%s) - start )) s"
 test "$(grep -c '^0755 drwxr-xr-x  ->  2750 drwxr-s---  site' out)" = 125000
 test "$(grep -c '^0755 -rwxr-xr-x  ->  0640 -rw-r-----  site' out)" = 374000
 test "$(grep -c '^0755 -rwxr-xr-x  ->  0600 -rw-------  site' out)" = 1000
+
+start=$(date +%s)
+"$PROGRAM" preview script --listing tree --combined > combined
+echo "The same with --combined took $(( $(date +%s) - start )) s"
+
+sed 's/  \[[^ ]*\]$//' combined | cmp - out
+test "$(grep -c '  \[2750\]$' combined)" = 125000
+test "$(grep -c '  \[640\]$' combined)" = 374000
+test "$(grep -c '  \[600\]$' combined)" = 1000
+
+# The single files come first, each with its own change and mask, so no two share an expression's work.
+{
+  grep -E 'entry-[2-4][0-9]{5}$' tree | head -n 1000 |
+    awk '{ printf "umask %03o\nchmod +rw,-%o %s\n", NR % 512, NR, $2 }'
+  echo 'umask 027'
+  for round in 1 2 3 4 5; do
+    echo 'chmod -R u+rwX,go-w site'
+    echo 'chmod -R o=g,g=u site'
+    echo 'chmod -R +X,-w site'
+    echo 'chmod -R g+s,o-r site'
+  done
+} > script
+
+start=$(date +%s)
+"$PROGRAM" preview script --listing tree --combined > combined
+echo "1,000 different chains on 500,000 rows took $(( $(date +%s) - start )) s"
+
+test "$(grep -c '\]$' combined)" = 500000
