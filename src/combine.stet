@@ -7,16 +7,20 @@ import ./grammar
 import ./modes { Class, Mode }
 import ./rewrites
 
-// `change` is the text of a valid change that does, under `mask`, all that `steps` do.
-pub spec fn does_the_same(change: [u8], mask: Mask, steps: [Step]) -> Bool {
-  grammar.meaning(change) is some(meant) and stands_for(meant, mask, steps)
+// `change` is the text of a valid change that does, under `mask`, all that `steps` do, and no less
+// of it would.
+pub spec fn is_expression_for(change: [u8], mask: Mask, steps: [Step]) -> Bool {
+  grammar.meaning(change) is some(meant)
+    and stands_for(meant, mask, steps)
+    and collapse.has_no_useless_clause(change, :only(mask))
 }
 
 // Returns none if it finds no expression that does the same under `mask`.
 pub fn expression(steps: [Step], mask: Mask) -> Text? {
-  claim if result is some(text) {
-    does_the_same(text, mask, steps) and collapse.has_no_useless_clause(text, :only(mask))
-  }
+  claim if result is some(text) { is_expression_for(text, mask, steps) }
+
+  // It always finds one if the mask never changed.
+  claim if every step in steps { step.mask == mask } { result is not none }
 
   chain = try restated(steps, mask)
   collapse.expression(collapse.collapse(chain, :only(mask)), :only(mask))
@@ -33,6 +37,12 @@ type Guess =
 // Each chain is only a proposal, and is checked here.
 fn restated(steps: [Step], mask: Mask) -> List<Action>? {
   claim if result is some(chain) { stands_for(chain, mask, steps) }
+  claim if every step in steps { step.mask == mask } { result is not none }
+
+  if steps.all(step => step.mask == mask) {
+    proof one_mask_needs_no_restating(steps, mask)
+    return steps.map(step => step.action)
+  }
 
   for guess in Guess.all {
     chain = steps.flat_map(step => restate(step, mask, guess))
@@ -43,6 +53,14 @@ fn restated(steps: [Step], mask: Mask) -> List<Action>? {
   }
 
   none
+}
+
+proof fn one_mask_needs_no_restating(steps: [Step], mask: Mask) {
+  require every step in steps { step.mask == mask }
+
+  claim stands_for(steps.map(step => step.action), mask, steps)
+
+  if steps.size > 0 { one_mask_needs_no_restating(steps[..steps.size - 1], mask) }
 }
 
 // Adds the permissions that `steps` always leave, and removes those that they never do.

@@ -7,53 +7,139 @@ import ./actions { Mask, Step }
 import ./combine
 
 // `latest` has an index into `links` for each row. The first link stands for no change at all.
-pub type History { changes: List<List<Step>>, links: List<Link>, latest: List<Size> }
+pub type History {
+  changes: List<List<Step>>,
+  links: List<Link>,
+  latest: List<Size>,
+  chains: ProofOnly<List<List<Step>>>,  // All the steps that each link stands for.
+}
+  claim are_linked(@links, @changes, @chains)
+  claim every link in @latest { link < @links.size }
 
 // One of the changes, after all those that an earlier link stands for.
 data Link { earlier: Size, change: Size }
 
 const unreached = 0
 
+spec fn are_linked(links: [Link], changes: [List<Step>], chains: [List<Step>]) -> Bool {
+  chains.size == links.size
+    and links.size > 0
+    and chains[unreached].is_empty()
+    and every at in 1..links.size {
+      links[at].earlier < at
+        and links[at].change < changes.size
+        and chains[at] == chains[links[at].earlier] + changes[links[at].change]
+    }
+}
+
+// The steps that have reached each row, in order.
+pub spec fn History.rows(self) -> [[Step]] { @latest.map(link => @chains.get(link) else []) }
+
+pub spec fn repeated(steps: [Step], times: Int) -> [Step] {
+  if times <= 0 { [] } else { repeated(steps, times - 1) + steps }
+}
+
 pub fn History.new(row_count: Size) -> History {
+  claim result.rows().size == row_count and every steps in result.rows() { steps.is_empty() }
+
   History {
     changes: [],
     links: [Link { earlier: unreached, change: 0 }],
     latest: List.filled(row_count, Size(unreached)),
+    chains: proof_only([[]]),
   }
 }
 
 // Adds `steps` to a row's once for each time that it's in `rows`.
 pub fn History.record(edit self, rows: [Int], steps: [Step]) {
+  claim @rows().size == (old self).rows().size
+  claim every row, before in (old self).rows() {
+    @rows()[row] == before + repeated(steps, rows.count(each => each == row))
+  }
+
   change = @changes.size
   @changes.push(copy steps)
 
   var next_links = Map<Size, Size>()
-  for row in rows {
+  for at, row in rows {
+    invariant are_linked(@links, @changes, @chains)
+    invariant every link in @latest { link < @links.size }
+    invariant every link, next in next_links {
+      link < @links.size and next < @links.size and @chains[next] == @chains[link] + steps
+    }
+
+    invariant every done, before in (old self).rows() {
+      @chains[@latest[done]] == before + repeated(steps, rows[..at].count(each => each == done))
+    }
+
     earlier = @latest[row]
     if not next_links.has(earlier) {
       next_links[earlier] = @links.size
       @links.push(Link { earlier, change })
+      @chains = proof_only(@chains + [@chains[earlier] + steps])
     }
 
     @latest[row] = next_links[earlier]
   }
 }
 
+spec fn are_all_under(steps: [Step], mask: Mask) -> Bool {
+  steps.size > 0 and every step in steps { step.mask == mask }
+}
+
 // Each row's expression under `mask`, or none if it wasn't reached or none was found.
 pub fn History.expressions(self, mask: Mask) -> List<Text?> {
-  var known = Map<Size, Text?>()
-  @latest.map(link => {
-    if link == unreached { return none }
-    copy known.get_or_insert_by(link, () => combine.expression(@steps_up_to(link), mask))
-  })
+  claim result.size == @rows().size
+  claim every row, steps in @rows() {
+    if result[row] is some(text) { combine.is_expression_for(text, mask, steps) }
+  }
+
+  // A row that was reached has one, if the mask never changed.
+  claim every row, steps in @rows() {
+    if are_all_under(steps, mask) { result[row] is not none }
+  }
+
+  var known = Map<Size, Text?>(), found = List<Text?>()
+  known[unreached] = none
+  for at, link in @latest {
+    invariant found.size == at
+    invariant every done, expression in known {
+      done < @links.size
+        and if expression is some(text) { combine.is_expression_for(text, mask, @chains[done]) }
+    }
+
+    invariant every done in 0..at {
+      if found[done] is some(text) {
+        combine.is_expression_for(text, mask, @chains[@latest[done]])
+      }
+    }
+
+    invariant every done, expression in known {
+      if are_all_under(@chains[done], mask) { expression is not none }
+    }
+
+    invariant every done in 0..at {
+      if are_all_under(@chains[@latest[done]], mask) { found[done] is not none }
+    }
+
+    if not known.has(link) { known[link] = combine.expression(@steps_up_to(link), mask) }
+    found.push(copy known[link])
+  }
+
+  found
 }
 
 fn History.steps_up_to(self, last: Size) -> List<Step> {
-  var backward = List<Size>(), at = last
+  require last < @links.size
+  claim result == @chains[last]
+
+  var backward = List<Step>(), at = last
   while at != unreached {
-    backward.push(@links[at].change)
+    invariant at < @links.size and @chains[at] + backward.reversed() == @chains[last]
+
+    backward.append((copy @changes[@links[at].change]).reversed())
     at = @links[at].earlier
   }
 
-  backward.reversed().flat_map(change => copy @changes[change])
+  backward.reversed()
 }

@@ -1,9 +1,12 @@
 // Follows a script line by line, on the modes of a listing, and reports what each line does.
 
+part proofs/preview
+
 import printf
 import ./actions { Action, Context, Mask, Step }
 import ./collapse
 import ./effects { Masks }
+import ./grammar
 import ./history { History }
 import ./listing { Entry, Listing }
 import ./modes { Mode }
@@ -42,6 +45,24 @@ pub fn preview(script_text: [u8], listed: Listing, masks: Masks, is_combined: Bo
       }
   }
 
+  // Only --combined adds expressions to that table. Under the first line's mask, each takes its row
+  // from the one mode to the other.
+  claim if succeeds {
+    last report.mode_table(entries, finals, expressions) returned _
+      and expressions.size == (if is_combined { entries.size } else { 0 })
+      and every row, expression in expressions {
+        context = Context {
+          is_directory: entries[row].kind is :directory,
+          mask: report.mask_in(masks),
+        }
+
+        if expression is some(change) {
+          grammar.meaning(change) is some(meant)
+            and actions.outcome(meant, entries[row].mode, context) == finals[row]
+        }
+      }
+  }
+
   files = Tree(listed)
   var run = Run {
     modes: listed.entries.map(entry => entry.mode),
@@ -57,6 +78,9 @@ pub fn preview(script_text: [u8], listed: Listing, masks: Masks, is_combined: Bo
     invariant every row, entry in listed.entries {
       run.modes[row] == entry.mode or any Tree.reach(_, _, _, _) returned rows { rows.has(row) }
     }
+
+    invariant (run.history is not none) == is_combined
+    invariant if run.history is some(kept) { leads_to(kept.rows(), listed.entries, run.modes) }
 
     notes = run.take_line(line, files, listed.entries) catch problem {
       fail Refusal { number: at + 1, reason: "{problem}" }
@@ -113,6 +137,20 @@ fn Run.change(edit self, chmod: Chmod, files: Tree, entries: [Entry]) -> Text {
     }
   }
 
+  // It's remembered as many times, with that mask.
+  claim (@history is none) == (old @history is none)
+  claim if succeeds and old @history is some(earlier) and @history is some(kept) {
+    steps = syntax.chain_of(chmod.clauses).map(action => Step { action, mask: @mask })
+    kept.rows().size == earlier.rows().size and every row, before in earlier.rows() {
+      times = Tree.reach.calls.flat_map(call => call.result else []).count(each => each == row)
+      kept.rows()[row] == before + history.repeated(steps, times)
+    }
+  }
+
+  claim if succeeds and old @history is some(earlier) and @history is some(kept) {
+    if leads_to(earlier.rows(), entries, old @modes) { leads_to(kept.rows(), entries, @modes) }
+  }
+
   // So a row that isn't reached keeps its mode.
   claim every row in 0..entries.size {
     @modes[row] == (old @modes)[row] or any Tree.reach(_, _, _, _) returned rows { rows.has(row) }
@@ -138,6 +176,24 @@ fn Run.change(edit self, chmod: Chmod, files: Tree, entries: [Entry]) -> Text {
   }
 
   count = change_rows(edit @modes, all_rows, entries, chmod.clauses, @mask)
+  proof if old @history is some(earlier)
+      and @history is some(kept)
+      and leads_to(earlier.rows(), entries, old @modes) {
+    prove every row, entry in entries {
+      @modes[row]
+        == actions.outcome_of_steps(kept.rows()[row], entry.mode, entry.kind is :directory)
+    } by {
+      spec context = Context { is_directory: entry.kind is :directory, mask: @mask }
+      steps_repeat(
+        earlier.rows()[row],
+        syntax.chain_of(chmod.clauses),
+        all_rows.count(each => each == row),
+        entry.mode,
+        context,
+      )
+    }
+  }
+
   notes + "  " + report.count_line(count.changed, count.reached)
 }
 
@@ -145,6 +201,13 @@ fn Run.change(edit self, chmod: Chmod, files: Tree, entries: [Entry]) -> Text {
 spec fn repeated(chain: [Action], times: Int, mode: Mode, context: Context) -> Mode {
   if times <= 0 { return mode }
   actions.outcome(chain, repeated(chain, times - 1, mode, context), context)
+}
+
+// Each row's steps take it from its listed mode to its current one.
+spec fn leads_to(rows: [[Step]], entries: [Entry], current: [Mode]) -> Bool {
+  rows.size == entries.size and current.size == entries.size and every row, entry in entries {
+    current[row] == actions.outcome_of_steps(rows[row], entry.mode, entry.kind is :directory)
+  }
 }
 
 data Count { changed: Int, reached: Int }

@@ -125,6 +125,14 @@ fn expression_at(expressions: [Text?], at: Int) -> Text? {
 }
 
 fn row_with(entry: Entry, after: Mode, expression: Text?) -> Text {
+  // An expression only adds to the end of the row.
+  claim if expression is some(text) {
+    row(entry, after).bytes.strip_suffix("\n") is some(start)
+      and result == start + "  [" + text + "]\n"
+  } else {
+    result == row(entry, after)
+  }
+
   plain = row(entry, after)
   if expression is some(text) { "{plain.trim_suffix("\n")}  [{text}]\n" } else { plain }
 }
