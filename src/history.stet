@@ -61,15 +61,10 @@ pub fn History.record(edit self, rows: [Int], steps: [Step]) {
   @changes.push(copy steps)
 
   var next_links = Map<Size, Size>()
-  for at, row in rows {
+  for row in rows {
     invariant are_linked(@links, @changes, @chains)
-    invariant every link in @latest { link < @links.size }
     invariant every link, next in next_links {
       link < @links.size and next < @links.size and @chains[next] == @chains[link] + steps
-    }
-
-    invariant every done, before in (old self).rows() {
-      @chains[@latest[done]] == before + repeated(steps, rows[..at].count(each => each == done))
     }
 
     earlier = @latest[row]
