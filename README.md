@@ -137,6 +137,31 @@ A preview has these limits:
 - Every chmod is taken to be allowed, as it is for root, and every folder that the script names is
   taken to exist. A real `sudo` may also add to the creation mask.
 
+### See all that's done to a row
+
+With `--combined`, a row ends with one expression for all the changes that reached it, in order. The
+rest of the report is the same. For the script above:
+
+    $ find site -printf '%M %p\n' | filemode preview deploy.sh --listing - --combined | tail -n 7
+    Before               After            Name
+    0777 drwxrwxrwx  ->  0755 drwxr-xr-x  site  [go-w]
+    0666 -rw-rw-rw-  ->  0644 -rw-r--r--  site/index.html  [go-w]
+    0755 drwxr-xr-x  ==  0755 drwxr-xr-x  site/bin  [go-w]
+    0644 -rw-r--r--  ->  0754 -rwxr-xr--  site/bin/run.sh  [go-w,ug+x]
+
+    3 of 4 modes would change.
+
+- The expression is for the mask on the report's first line, and is written as `collapse --umask`
+  writes one. It's about the changes, and doesn't depend on the row's mode or kind.
+- A change after a `umask` line is reworded for that first mask. Above, `+x` under 027 became `ug+x`.
+- A link, or a row that no target reached, has no expression.
+- Nor has a row for which none is found that does just the same. That takes a copy such as `+u` or
+  `-g`, with no class in front, under a later mask that holds back a part of a class. Under 027, `+u`
+  gives the group the owner's read and execute but not write, which nothing does under 022. The row
+  still gets one if, say, `g-w` or an octal mode follows, though a more roundabout one may be missed.
+- Rows that the same lines reached share the work. It's slower if many overlapping `*` targets give
+  most rows chains of their own.
+
 ## Collapse a chain
 
     $ filemode collapse a+x u+r u+w go-w a-x
@@ -222,6 +247,16 @@ Previewing a script:
   only tested.
 - The report ends with a table of every row, in which a row that no target found has its listed mode.
 
+With `--combined`:
+- Each time that a line finds a row, its change is added to the row's chain, with the mask in force.
+- An expression that's shown is a valid change. Under the first line's mask, it has the effect of that
+  chain on every mode, for files and directories, and has no useless clause. So it takes the row from
+  its listed mode to its final one. A reworded chain is only a proposal, which is checked on every
+  call, and isn't shown if it fails.
+- A row that was reached has an expression if all its changes ran under the first line's mask.
+- An expression only adds two spaces and itself, in brackets, to the end of its row. Without the
+  option, no row has one.
+
 The program only reads files, and runs no other program.
 
 ### Where the proofs stop
@@ -242,6 +277,10 @@ The program only reads files, and runs no other program.
   test/against_sh.py has dash run 300 drawn scripts on real trees, and is skipped without dash or
   GNU's tools.
 - What a preview says under each line, with its count.
+- That `--combined` leaves the rest of the report alone, and that a row that wasn't reached has no
+  expression. test/against_sh.py compares both reports, and has GNU chmod apply each expression.
+- That a combined expression is the very text that `collapse` writes, and that one is found after a
+  `umask` line. A test tries each action that names no class, under all 512 masks.
 - That the nine letters are the ones that `ls` shows for a mode, and that a row has its file's name
   and kind.
 - That an explanation is true. A test reads its English, does what it says, and compares the mode.
@@ -256,7 +295,7 @@ The program only reads files, and runs no other program.
 - Reading the options, the messages and exit codes, and the rest of the layout.
 - Which clauses are merged, and speed. test/size.sh runs 50,000 clauses on 500,000 files, and reads a
   shuffled tree of 500,000 names with no kinds. It previews 1,000 lines for single files and 20 for
-  the whole of that tree.
+  the whole of that tree, with `--combined` and without.
 
 ## What's checked as it runs
 
