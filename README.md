@@ -253,7 +253,7 @@ With `--combined`:
   chain on every mode, for files and directories, and has no useless clause. So it takes the row from
   its listed mode to its final one. A reworded chain is only a proposal, which is checked on every
   call, and isn't shown if it fails.
-- A row that was reached has an expression if all its changes ran under the first line's mask.
+- A row has an expression if its chain isn't empty, and all of it ran under the first line's mask.
 - An expression only adds two spaces and itself, in brackets, to the end of its row. Without the
   option, no row has one.
 

@@ -63,6 +63,14 @@ pub fn preview(script_text: [u8], listed: Listing, masks: Masks, is_combined: Bo
       }
   }
 
+  // They're all that the history gave for that mask.
+  claim if succeeds and is_combined {
+    last History.expressions(_, mask) returned found
+      and mask == report.mask_in(masks)
+      and last report.mode_table(_, _, expressions) returned _
+      and expressions == found
+  }
+
   files = Tree(listed)
   var run = Run {
     modes: listed.entries.map(entry => entry.mode),
