@@ -239,21 +239,21 @@ The before-and-after table of `explain`:
 - The arrow is `==` just where those two are equal, and the count at the end is of the other rows.
 
 Previewing a script:
-- Only blank lines and comment lines are ignored. Any other line is followed or refused, never
-  skipped, if it has `chmod`, `umask` or `cd` with nothing beside it but ASCII characters that aren't
-  letters or digits.
-- A line of chmod or find looks for each of its targets once, from the current folder. It changes a
-  row once for each time that the row is found, under the mask that's in force. Finding the rows is
-  only tested.
+- A line is read as one to ignore only if it's blank or a comment.
+- A line with the word `chmod`, `umask` or `cd` is never read as one to skip. That's only tested where
+  the word touches a character that isn't ASCII.
+- When a line of chmod or find is followed, it looks for each of its targets once, from the current
+  folder. It changes a row once for each time that the row is found, under the current mask. Finding
+  the rows is only tested.
 - The report ends with a table of every row, in which a row that no target found has its listed mode.
 
 With `--combined`:
-- Each time that a line finds a row, its change is added to the row's chain, with the mask in force.
-- An expression that's shown is a valid change. Under the first line's mask, it has the effect of that
-  chain on every mode, for files and directories, and has no useless clause. So it takes the row from
-  its listed mode to its final one. A reworded chain is only a proposal, which is checked on every
-  call, and isn't shown if it fails.
-- A row has an expression if its chain isn't empty, and all of it ran under the first line's mask.
+- Each time that a line finds a row, its change and the current mask are added to the row's chain.
+- An expression that's shown is a valid change with no useless clause. Under the mask that the script
+  starts with, it has the effect of that chain on every mode, for files and directories. So it takes the
+  row from its listed mode to its final one. Where a change was reworded after a `umask` line, that
+  effect is checked on every call, and nothing is shown if the check fails.
+- A row that was found has an expression if all of its changes ran under the starting mask.
 - An expression only adds two spaces and itself, in brackets, to the end of its row. Without the
   option, no row has one.
 
@@ -263,6 +263,9 @@ The program only reads files, and runs no other program.
 
 - They start once the command line has been split into changes and options, and each line of the
   listing has been read. They end at the text that main is about to print.
+- They cover the parts of a preview, and not the whole. It's only tested that every line is carried
+  out once and in order, that `umask` and `cd` take effect, and that a good script isn't refused. So is
+  that `preview` heeds `--umask` and `--combined`, and prints the mask that it really starts with.
 - They go by this project's own statement of chmod's grammar and rules. That those are GNU's is only
   tested.
 - They don't rule out a panic, such as for lack of memory, and set no limit on time.
