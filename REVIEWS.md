@@ -72,3 +72,84 @@ Each was seen. Most follow from a limit that README.md or NOTES.md already gives
   modes, for files and directories. The other miss has `o-u` as its first change, and `+u,o-u` would do.
 - **Do five digits count as "an octal mode"?** `collapse 755 ug-s` prints `u=rwx,go=rx,ug-s`, though
   `00755` does the same. `chmod 00755 a` is combined as `[=755]`.
+
+## 2027-01-06, a second look
+
+Two more bugs, both with listings from `ls -l`. Each gives a wrong final mode in a preview, and exits
+with 0. `translate` and `collapse` gave no wrong answer, and `explain` gave no wrong mode.
+
+### What was tried
+- `ls -l` of 8,192 real files and directories, one of each for every mode. Under 199 drawn chains and
+  masks, the table of `explain` was what GNU chmod left, and chmod did the same with the text from
+  `collapse`. Collapsing that text again didn't change it. A chain of 20,000 copies and X's took 1 s.
+- `translate` on all of those modes, then on each column of its own output, and on 31 odd spellings.
+  The explanations of 17 odd clauses, such as `o+s`, `=u` and `-X`, were read by eye.
+- About 40 small scripts, previewed and then run on real trees: commands that span lines, branches,
+  `ls -q`, joined listings, folders named like a `total` or a row, and listings from `tar` and `stat`.
+- Piping each report back in. The reports of `explain` and `preview` are refused.
+- 500,000 rows under a line for each row, 1,000 `*` targets, and `*` targets that overlap. Each took
+  under 5 s without `--combined`. The times with it are below.
+
+### Bugs
+
+**1. With `LC_ALL=C ls -lqR`, a link whose name isn't ASCII can hide a folder beside it from `-R`.**
+README.md recommends both `LC_ALL=C` and `-q`. Together they print each such byte as `?`, so any two
+Chinese names of one length look alike. This is a folder `发布` and a link `最新` to it:
+
+    .:
+    total 4
+    -rw-r--r-- 1 root root    0 Jan  6 16:10 index.html
+    drwxr-xr-x 2 root root 4096 Jan  6 16:10 ??????
+    lrwxrwxrwx 1 root root    6 Jan  6 16:10 ?????? -> ??????
+
+    ./??????:
+    total 0
+    -rw-r--r-- 1 root root 0 Jan  6 16:10 key
+
+- The script is `chmod -R go= .`
+- The folder should end as 0700 and `key` as 0600, as dash and chmod leave them (NOTES.md, rule 12). The
+  folder's line says its kind (rule 11), and each line has its own row and mode, even if a name is
+  repeated. The script needs neither of the lost names.
+- `preview` shows both unchanged, at 0755 and 0644, and says `1 of 4 modes would change.` A regular file
+  is hidden in the same way. Without `-q`, the modes are right.
+- It looks like the first review's second bug, but no name has an arrow in it.
+
+**2. A line of `ls -l` can lose its file's name if the group has a number among its words.** Groups from
+a Windows domain often have blanks. These lines were written by hand, in the layout of `ls -l`:
+
+    -rw-r--r-- 1 ann staff         5 Jan  6 16:08 key1
+    -rw-r--r-- 1 ann tier 1 admins 5 Jan  6 16:08 key2
+    -rw-r--r-- 1 ann domain users  5 Jan  6 16:08 key3
+
+- The script is `chmod 600 key*`.
+- All three should end as 0600 (rule 12). README.md takes the output of `ls -l`, and NOTES.md gives up on
+  the name only after an unknown date. This date is English.
+- `preview` names the second row `1 ann tier 1 admins 5 Jan  6 16:08 key2`, leaves it at 0644, and says
+  `2 of 3 modes would change.` `explain` shows the same wrong name, with the right mode.
+- Real output of `ls -ln --author --si` goes wrong in the same way, for a file whose size is `2.0k`.
+
+### For the owner to decide
+Each was seen, and exits with 0 unless it says otherwise.
+
+- **Should README.md still recommend `-q` with `LC_ALL=C`?** Apart from the first bug, no target can then
+  spell a name that isn't ASCII. `chmod 600 résumé.txt` shows `r??sum??.txt` unchanged, with `nothing
+  listed` and exit code 1.
+- **Should a line be refused if it's part of a larger command?** README.md says that each line is read by
+  itself, but doesn't name these:
+  - A `cd s` between a line `(` and a line `)` stays in force. A later `chmod 600 key` shows `s/key`
+    changed and `key` left alone, and dash does the opposite.
+  - `chmod 600 key` is followed after `echo run \`, after `test -f key ||`, and inside a quoted message of
+    several lines. dash runs none of them.
+- **Should branches and functions be flagged?** README.md gives this limit, but a file can look safer than
+  it will be. With `chmod 666 key` under `if true` and `chmod 600 key` under `else`, `key` is shown as 0600,
+  and dash leaves 0666. A function's chmod is followed where it's defined, and not where it's called.
+- **Should `$CHMOD 666 key` be refused?** It's skipped, since the word is in capitals.
+- **Should a `cd` to an unlisted folder be flagged?** After `cd site`, a mistyped `cd lgos` and `cd ..`,
+  `chmod 600 key` shows `site/key` changed. dash changes `./key`. The listing was a whole `ls -laR`.
+- **Should `.` count as a directory in a listing without kinds?** From `stat -c '%a %n' . *`, it's shown as
+  a regular file, going from 2775 to 2664 under `a-x+X`. That follows README.md, but `.` is never a file.
+- **Should a listing with NUL bytes be refused?** `find . -printf '%M %p\0'` gives one row for the whole tree.
+- **Is `--combined` fast enough when most rows have lines of their own?** With `chmod 644` for each of
+  500,000 rows and 20 lines for the whole tree, it takes 33 s, against 4 s without the option. With 574
+  lines whose `*` targets overlap, it takes 22 s against 0.5 s. In each run, all rows got one and the same
+  expression. README.md warns only of the second case, and the ticket's own size took under 3 s.
