@@ -864,3 +864,14 @@ test "after a umask line, a combined expression is still for the first mask" wit
       ]))
   })
 }
+
+const two_keys = ["-rw-r--r-- key", "drwxr-xr-x site", "-rw-r--r-- site/key"]
+
+test "preview refuses pushd and popd" with scenarios {
+  with_tool(() => {
+    expect preview_of(["echo pushdown", "pushd site", "chmod 600 key", "popd"], two_keys)
+      == refuses("line 2 of the script: can't follow pushd or popd. Use cd")
+    expect preview_of(["cd site", "popd >/dev/null", "chmod 600 key"], two_keys)
+      == refuses("line 2 of the script: can't follow pushd or popd. Use cd")
+  })
+}
