@@ -76,11 +76,13 @@ spec fn is_sign(byte: u8) -> Bool {
 }
 
 pub fn read_line(line: [u8]) -> Line {
-  // A line with chmod, umask or cd is followed or refused, never skipped.
+  // A line with chmod, umask, cd, pushd or popd is followed or refused, never skipped.
   claim if succeeds and result is :skipped {
     not stands_alone("chmod", line)
       and not stands_alone("umask", line)
       and not stands_alone("cd", line)
+      and not stands_alone("pushd", line)
+      and not stands_alone("popd", line)
   }
 
   // Nor is it ignored, since only blank lines and comment lines are.
