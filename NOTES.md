@@ -23,7 +23,7 @@
 12. In a preview, every row ends with the mode that sh and GNU chmod would leave, if root ran the
     followed lines.
 13. A row that no target reaches keeps its mode.
-14. A line with chmod, umask or cd is followed or refused, never skipped.
+14. A line with chmod, umask, cd, pushd or popd is followed or refused, never skipped.
 15. Under the mask on the report's first line, a row's combined expression has the same effect as all
     the changes that reached the row, each under the mask that was in force for it.
 16. `--combined` changes nothing in a report but the ends of the table's rows.
@@ -61,8 +61,8 @@
   tabs are kept.
 - An unquoted `[`, a `~` that begins a word, and a backslash between double quotes are always
   refused. So are a `umask` above 777, and a `cd` with an option, a `*` or no folder.
-- `chmod`, `umask` or `cd` in the trailing comment of any other line gets that line refused too. A
-  letter beside one of them may be from any alphabet.
+- `chmod`, `umask`, `cd`, `pushd` or `popd` in the trailing comment of any other line gets that line
+  refused too. A letter beside one of them may be from any alphabet.
 - chmod's change may begin with one dash, as in `chmod -w a`, and `--` may also come after it.
 - A folder that a script names is taken to exist, even if it isn't listed. But from a target's first
   `*` on, only listed names and the folders that they're in are found.

@@ -110,8 +110,8 @@ Blank lines and comment lines are ignored, and these are followed, in order:
 - Blanks, quotes and a trailing comment work as in sh. Anything else that sh treats specially, such as
   `$DIR`, `?`, `&&` or a backslash, is refused, except `*` in a target. So is a brace list, such as
   `{a,b}` or `{1..3}`, since bash expands it and dash doesn't.
-- Any other line is skipped, but is refused if it has `chmod`, `umask` or `cd` with no letter or digit
-  beside it. A refusal names the first such line, and says why.
+- Any other line is skipped, but is refused if it has `chmod`, `umask`, `cd`, `pushd` or `popd` with no
+  letter or digit beside it. A refusal names the first such line, and says why.
 - Targets and listed names are compared as paths, so `site`, `./site/` and `site//css/..` are the
   same. An unquoted `*` matches any characters within one part of a path, but not a leading dot. A
   target that ends with `/` matches only directories.
@@ -240,8 +240,8 @@ The before-and-after table of `explain`:
 
 Previewing a script:
 - A line is read as one to ignore only if it's blank or a comment.
-- A line with the word `chmod`, `umask` or `cd` is never read as one to skip. That's only tested where
-  the word touches a character that isn't ASCII.
+- A line with the word `chmod`, `umask`, `cd`, `pushd` or `popd` is never read as one to skip. That's
+  only tested where the word touches a character that isn't ASCII.
 - When a line of chmod or find is followed, it looks for each of its targets once, from the current
   folder. It changes a row once for each time that the row is found, under the current mask. Finding
   the rows is only tested.

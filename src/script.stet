@@ -23,7 +23,13 @@ pub data Operand { target: Target, position: Position }
 // Where a word stands decides whether it can be taken for an option.
 pub type Position = in_chmod | after_dashes | in_find
 
-pub type Problem = shell(Stop) | change(BadChange) | option(Text) | form(Form) | not_followed
+pub type Problem =
+  | shell(Stop)
+  | change(BadChange)
+  | option(Text)
+  | form(Form)
+  | not_followed
+  | folder_stack
 
 // The lines that are followed.
 pub table Form | usage: LogLine {
@@ -49,6 +55,7 @@ pub Problem is Shown {
       :option(word) => "can't follow the option {word}"
       :form(form) => "expected {form.usage}"
       :not_followed => "it has chmod, umask or cd, but not in a form that can be followed"
+      :folder_stack => "can't follow pushd or popd. Use cd"
     }
   }
 }
@@ -92,6 +99,7 @@ pub fn read_line(line: [u8]) -> Line {
   if shell.has_no_words(line) { return :ignored }
   if read_command(line) is some(command) { return :followed(command) }
   if names_a_command(line) { fail Problem.not_followed }
+  if has_word(line, "pushd") or has_word(line, "popd") { fail Problem.folder_stack }
   :skipped
 }
 

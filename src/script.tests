@@ -29,6 +29,7 @@ test "any other line is skipped, whatever is in it" {
     "sudo cp a b",
     `find $DIR -name '*.pyc' -exec rm {} \;`,
     "fchmod cdrom umask2 2cd écd cdé",
+    "pushdown 2popd popdé",
   )
 
   expect read_line(line) == :skipped
@@ -52,6 +53,14 @@ test "any other line with chmod, umask or cd is refused" {
 
   expect read_line(line) fails Problem.not_followed
 }
+
+test "any other line with pushd or popd is refused" {
+  word = each("pushd", "popd")
+  line = each(word, "sudo {word} a", "a && {word}>b", "echo a # «{word}»", "find . -name {word}")
+  expect read_line(line) fails Problem.folder_stack
+}
+
+expect read_line(each("cd pushd", "chmod 644 popd", "umask 0 # pushd")) is :followed(_)
 
 test "an option other than -R is refused, wherever it is" {
   option = each("-v", "-Rf", "--recursive", "--reference=b", "--w")
