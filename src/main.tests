@@ -875,3 +875,89 @@ test "preview refuses pushd and popd" with scenarios {
       == refuses("line 2 of the script: can't follow pushd or popd. Use cd")
   })
 }
+
+test "preview refuses a cd in a subshell of several lines" with scenarios {
+  with_tool(() => {
+    script = [
+      `case "$1" in`,
+      "  live) echo live ;;",
+      "esac",
+      "(",
+      `  echo "$(date)"`,
+      "  cd site",
+      ")",
+      "chmod 600 key",
+    ]
+
+    expect preview_of(script, two_keys)
+      == refuses("line 6 of the script: can't follow cd or umask while an earlier ( is open")
+  })
+}
+
+test "preview refuses a chmod that continues a skipped line" with scenarios {
+  with_tool(() => {
+    reason = `it continues a skipped line that ends with \, | or &&`
+    script = [
+      "chmod 700 site",
+      "test -f key ||  ",
+      "",
+      "  # only if it is missing",
+      "  chmod 600 key",
+    ]
+    expect preview_of(script, two_keys) == refuses("line 5 of the script: {reason}")
+    expect preview_of([`echo run \`, "chmod 600 key"], two_keys)
+      == refuses("line 2 of the script: {reason}")
+  })
+}
+
+test "preview follows a chmod in a subshell, and any line once a command has ended" with scenarios {
+  with_tool(() => {
+    script = [
+      "# step one (of two",
+      "(",
+      "  chmod 600 key",
+      ")",
+      `echo one \`,
+      "  two",
+      "cd site",
+      "chmod 640 key",
+    ]
+    files = ["-rw-r--r-- key", "drwxr-xr-x site", "-rw-r--r-- site/key"]
+
+    expect preview_of(script, files) == prints([
+      "Creation mask: 022 (assumed)",
+      "",
+      "Line 2: (",
+      "  skipped",
+      "Line 3: chmod 600 key",
+      "  600",
+      "    owner: set to read and write",
+      "    group and others: set to no permissions",
+      "    clear set-user-ID and set-group-ID, except on a directory",
+      "    clear the sticky bit",
+      "  1 of 1 mode would change.",
+      "Line 4: )",
+      "  skipped",
+      `Line 5: echo one \`,
+      "  skipped",
+      "Line 6: two",
+      "  skipped",
+      "Line 7: cd site",
+      "Line 8: chmod 640 key",
+      "  640",
+      "    owner: set to read and write",
+      "    group: set to read",
+      "    others: set to no permissions",
+      "    clear set-user-ID and set-group-ID, except on a directory",
+      "    clear the sticky bit",
+      "  1 of 1 mode would change.",
+      "",
+      "Before               After            Name",
+      "0644 -rw-r--r--  ->  0600 -rw-------  key",
+      "0755 drwxr-xr-x  ==  0755 drwxr-xr-x  site",
+      "0644 -rw-r--r--  ->  0640 -rw-r-----  site/key",
+      "",
+      "2 of 3 modes would change.",
+    ])
+  })
+}
