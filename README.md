@@ -112,6 +112,10 @@ Blank lines and comment lines are ignored, and these are followed, in order:
   `{a,b}` or `{1..3}`, since bash expands it and dash doesn't.
 - Any other line is skipped, but is refused if it has `chmod`, `umask`, `cd`, `pushd` or `popd` with no
   letter or digit beside it. A refusal names the first such line, and says why.
+- A `cd` or `umask` is refused while a `(` in an earlier skipped line is still open. Each `)` in a
+  skipped line closes one, if any is open. chmod and find are still followed there.
+- A line that would be followed is refused if the line before it was skipped and ends with `\`, `|` or
+  `&&`. Trailing blanks, blank lines and comment lines are passed over.
 - Targets and listed names are compared as paths, so `site`, `./site/` and `site//css/..` are the
   same. An unquoted `*` matches any characters within one part of a path, but not a leading dot. A
   target that ends with `/` matches only directories.
@@ -127,8 +131,14 @@ Blank lines and comment lines are ignored, and these are followed, in order:
   through one, is refused.
 
 A preview has these limits:
-- Skipped lines, such as `if` or `cp`, are taken to do nothing. Each line is read by itself, so one
-  that's inside an `if`, a loop, a function or a here-document is followed just once.
+- Skipped lines, such as `if` or `cp`, are taken to do nothing. So a line that's inside an `if`, a
+  loop, a function or a here-document is followed just once, and `exit` and `set -e` stop nothing.
+- `$CHMOD 600 key` is skipped. A quote that spans lines isn't seen, so a line inside it may be followed.
+- The rules for `(` and for a line's end don't treat quotes or a trailing comment specially. So a `cd`
+  after `echo "("` is refused, and a chmod after `test -f key || # why` is followed. A `)` that's
+  quoted, or ends a pattern of `case`, closes a subshell's `(` too early.
+- A line's end only bears on the next line. So a chmod in a block that begins with `test -f key || {`
+  is followed.
 - Hard links and unlisted links can't be seen. Nor can it be seen that a name that's listed through a
   link is the same file as another.
 - Relative names in the listing start where the script starts. That folder's own path isn't known, so

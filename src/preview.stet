@@ -11,7 +11,7 @@ import ./history { History }
 import ./listing { Entry, Listing }
 import ./modes { Mode }
 import ./report
-import ./script { Chmod, Command }
+import ./script { Chmod, Command, Unfinished }
 import ./syntax { Clause }
 import ./tree { Place, Tree }
 import ./shell
@@ -30,6 +30,7 @@ data Run {
   history: History?,  // This is only kept for --combined.
   mask: Mask,
   folder: Place,
+  unfinished: Unfinished = Unfinished(),
   has_unlisted_target: Bool = false,
 }
 
@@ -108,8 +109,14 @@ pub fn preview(script_text: [u8], listed: Listing, masks: Masks, is_combined: Bo
 fn Run.take_line(edit self, line: [u8], files: Tree, entries: [Entry]) -> Text? {
   match script.read_line(line) {
     :ignored => none
-    :skipped => "  skipped\n"
-    :followed(command) => @follow(command, files, entries)
+    :skipped => {
+      @unfinished.add_skipped(line)
+      "  skipped\n"
+    }
+    :followed(command) => {
+      @unfinished.check(command)
+      @follow(command, files, entries)
+    }
   }
 }
 
