@@ -961,3 +961,82 @@ test "preview follows a chmod in a subshell, and any line once a command has end
     ])
   })
 }
+
+test "-R reaches a folder and a file that ls -q prints as it does a link" with scenarios {
+  with_tool(() => {
+    script = ["chmod -R go= ."]
+    files = [
+      ".:",
+      "total 4",
+      "-rw-r--r-- 1 root root    0 Jan  6 16:10 index.html",
+      "drwxr-xr-x 2 root root 4096 Jan  6 16:10 ??????",
+      "lrwxrwxrwx 1 root root    6 Jan  6 16:10 ?????? -> ??????",
+      "lrwxrwxrwx 1 root root   10 Jan  6 16:10 ??? -> index.html",
+      "-rw-rw-r-- 1 root root    0 Jan  6 16:10 ???",
+      "",
+      "./??????:",
+      "total 0",
+      "-rw-r--r-- 1 root root 0 Jan  6 16:10 key",
+    ]
+
+    expect preview_of(script, files) == prints([
+      "Creation mask: 022 (assumed)",
+      "",
+      "Line 1: chmod -R go= .",
+      "  go=",
+      "    group and others: set to no permissions",
+      "    clear set-group-ID, except on a directory",
+      "    clear the sticky bit",
+      "  4 of 4 modes would change.",
+      "",
+      "Before               After            Name",
+      "0644 -rw-r--r--  ->  0600 -rw-------  ./index.html",
+      "0755 drwxr-xr-x  ->  0700 drwx------  ./??????",
+      "0777 lrwxrwxrwx  ==  0777 lrwxrwxrwx  ./?????? -> ??????  (a link's own mode never changes)",
+      "0777 lrwxrwxrwx  ==  0777 lrwxrwxrwx  ./??? -> index.html  (a link's own mode never changes)",
+      "0664 -rw-rw-r--  ->  0600 -rw-------  ./???",
+      "0644 -rw-r--r--  ->  0600 -rw-------  ./??????/key",
+      "",
+      "4 of 6 modes would change.",
+    ])
+  })
+}
+
+test "-R and find reach a folder whose name a link has before its first arrow" with scenarios {
+  with_tool(() => {
+    script = ["chmod -R go= .", `find . -type f -exec chmod g+r {} +`]
+    files = [
+      "drwxr-xr-x v1 -> v2",
+      "lrwxrwxrwx v1 -> v2/old",
+      "drwxr-xr-x v1",
+      "-rw-r--r-- v1/key",
+      "lrwxrwxrwx current",
+      "-rw-r--r-- current/key",
+    ]
+
+    expect preview_of(script, files) == prints([
+      "Creation mask: 022 (assumed)",
+      "",
+      "Line 1: chmod -R go= .",
+      "  go=",
+      "    group and others: set to no permissions",
+      "    clear set-group-ID, except on a directory",
+      "    clear the sticky bit",
+      "  3 of 3 modes would change.",
+      `Line 2: find . -type f -exec chmod g+r {} +`,
+      "  g+r",
+      "    group: add read",
+      "  1 of 1 mode would change.",
+      "",
+      "Before               After            Name",
+      "0755 drwxr-xr-x  ->  0700 drwx------  v1 -> v2",
+      "0777 lrwxrwxrwx  ==  0777 lrwxrwxrwx  v1 -> v2/old  (a link's own mode never changes)",
+      "0755 drwxr-xr-x  ->  0700 drwx------  v1",
+      "0644 -rw-r--r--  ->  0640 -rw-r-----  v1/key",
+      "0777 lrwxrwxrwx  ==  0777 lrwxrwxrwx  current  (a link's own mode never changes)",
+      "0644 -rw-r--r--  ==  0644 -rw-r--r--  current/key",
+      "",
+      "3 of 6 modes would change.",
+    ])
+  })
+}
