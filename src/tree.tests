@@ -79,6 +79,64 @@ test "a target or a folder that matches a link or passes through one is refused"
   expect reached(["lrwxrwxrwx ./l -> a/b"], line) fails Problem.link("./l -> a/b")
 }
 
+test "it's refused even if a directory has the link's name" {
+  line = each("chmod -R 0 {each("l", "l/", "l/a", "*")}", "cd l")
+  files = ["lrwxrwxrwx l -> m", "drwx------ l", "600 l/a"]
+  expect reached(files, line) fails Problem.link("l -> m")
+  expect reached(files.reversed(), line) fails Problem.link("l -> m")
+}
+
+// With so few names, drawn rows often have the same path.
+type Name = a | b
+type Names = List<Name> where 1 <= it.size <= 3
+
+table Given | field: Str {
+  no_kind   | "600"
+  file      | "-rw-------"
+  pipe      | "prw-------"
+  directory | "drwx------"
+  link      | "lrwxrwxrwx"
+}
+
+data Row { path: Names, given: Given, has_dot: Bool }
+
+fn Row.line(self) -> Text {
+  start = if @has_dot { "./" } else { "" }
+  end = if @given is :link { " -> a/b" } else { "" }
+  "{@given.field} {start}{@path.map(name => name.name).join("/")}{end}"
+}
+
+// Whether the row is at or under a link's name, and no line shows that it's another file's.
+fn Row.is_behind_a_link(self, rows: [Row]) -> Bool {
+  @given is :link or rows.any(link => {
+    link.given is :link
+      and @path.starts_with(link.path)
+      and if link.path == @path {
+        @given is :no_kind
+      } else {
+        not rows.any(other => other.given is :directory and other.path == link.path)
+      }
+  })
+}
+
+test "-R and find reach each row of their kind once, unless it's behind a link" (rows: List<Row>) {
+  files = rows.map(row => row.line())
+  entries = listing.parse(files.join("\n"))
+  (line, kind) = each(
+    ("chmod -R 0 {each(".", "..")}", none),
+    ("find . -type f -exec chmod 0 \{} +", some(Kind.file)),
+    ("find . -type d -exec chmod 0 \{} +", some(Kind.directory)),
+  )
+
+  var wanted = List<Text>()
+  for at, entry in entries {
+    is_of_kind = kind is none or kind == entry.kind
+    if is_of_kind and not rows[at].is_behind_a_link(rows) { wanted.push(entry.name) }
+  }
+
+  expect reached(files.map(file => file[..]), line) == wanted.sorted()
+}
+
 test "a star mustn't put a name where it would be taken for an option" {
   expect reached(["600 -w", "600 a"], "chmod 0 *") fails Problem.option("-w")
   expect reached(["600 -/a"], "chmod 0 {each("*/a", "*/")}") fails Problem.option("-/")
