@@ -27,6 +27,8 @@
 15. Under the mask on the report's first line, a row's combined expression has the same effect as all
     the changes that reached the row, each under the mask that was in force for it.
 16. `--combined` changes nothing in a report but the ends of the table's rows.
+17. A link never keeps `-R` or find from a row of the same name whose line gives another kind, nor from
+    what's under such a directory, whatever the order of the lines.
 
 ## Other rules
 - `-rw-r--r--` is both a listing and a valid change. `translate` reads it as a listing. `explain` and
@@ -69,7 +71,6 @@
 - A target that passes through a listed file that isn't a folder, as `notes.txt/..` does, reaches no
   row.
 - A `*` that matches a listed link is refused, even if more of the target follows it.
-- `-R` and find don't reach a name that's listed under a link.
 - A target such as `*/..`, which sh expands to several paths for one file, changes it once for each.
 - `..` holds the folder that the script starts in. That folder's name isn't known, so only a bare `*`
   matches it.

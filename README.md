@@ -53,8 +53,9 @@ empty directory, one whose contents are left out, or a link isn't a regular file
 with their kinds, as `ls -lq` and `find . -printf '%M %p\n'` do.
 
 A listing may join several runs of `ls`, and lines of your own. So take care with these:
-- Run `ls` with `LC_ALL=C`, since a `total` line in another language is refused. And after a date in
-  another language, all that follows the mode is taken as the name.
+- Run `ls` with `LC_ALL=C.UTF-8`, since a `total` line in another language is refused. And after a date
+  in another language, all that follows the mode is taken as the name. It also keeps names that aren't
+  ASCII, which `ls -q` prints as `??????` under `LC_ALL=C`.
 - A name with a line break in it is read as two lines. `ls -q` prevents that.
 - `ls -s` or `ls -i` without `-l` gives lines such as `4 notes`, which is read as mode 0004.
 - `644 a:` just above a `total` is taken for a heading, and gets no row. `2024 photos:` with no `total`
@@ -127,8 +128,10 @@ Blank lines and comment lines are ignored, and these are followed, in order:
   lines there.
 - `-R` and find also reach all that's under a matching folder, listed or not, apart from links. A row
   that two targets reach is changed twice.
+- They reach a row with the same name as a link only if its line gives another kind. They reach what's
+  under that name only if a line gives it as a directory.
 - chmod follows a link that it's given, so a target or a folder that matches a listed link, or passes
-  through one, is refused.
+  through one, is refused. That's so even if another row has the link's name.
 
 A preview has these limits:
 - Skipped lines, such as `if` or `cp`, are taken to do nothing. So a line that's inside an `if`, a
@@ -141,6 +144,10 @@ A preview has these limits:
   is followed.
 - Hard links and unlisted links can't be seen. Nor can it be seen that a name that's listed through a
   link is the same file as another.
+- A link's name ends before its first ` -> `. So a link that find lists in a folder `v1 -> v2` is taken
+  to be called `v1`, and `chmod 600 v1/key` is refused.
+- A link that's listed as a directory too, as by `ls -la current/`, looks like two files with one name.
+  So `-R` and find reach what was listed through it.
 - Relative names in the listing start where the script starts. That folder's own path isn't known, so
   `a` is never the same as `/srv/app/a` or `../app/a`. If the script begins with `cd /srv/app`, list
   absolute paths.

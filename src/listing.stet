@@ -50,13 +50,14 @@ data Listed { name: List<u8>, kind: Kind?, mode: Mode, arrow_size: Size = 0 }
 
 pub fn parse(text: [u8]) -> List<Entry> { entries_of(read_files(text)) }
 
-// Each entry has a path, which is its name as bytes, without a link's ` -> target`.
-pub data Listing { entries: List<Entry>, paths: List<List<u8>> }
+// Each entry has a path, which is its name as bytes, without a link's ` -> target`. Its given kind
+// is the one that its own line says, if any.
+pub data Listing { entries: List<Entry>, paths: List<List<u8>>, given_kinds: List<Kind?> }
 
 pub fn parse_with_paths(text: [u8]) -> Listing {
   files = read_files(text)
   paths = files.map(file => copy file.name[..file.name.size - file.arrow_size])
-  Listing { entries: entries_of(files), paths }
+  Listing { entries: entries_of(files), paths, given_kinds: files.map(file => file.kind) }
 }
 
 // Whether `name` is that of something in `folder`, any number of levels down.

@@ -6,7 +6,7 @@ import ./targets { Part, Pieces, Target }
 
 // There's a node for each listed path, and for each folder on the way to one. Absolute paths hang
 // from `root_node` and relative ones from `start_node`, and the two never meet.
-pub type Tree { entries: [Entry], nodes: List<Node> }
+pub type Tree { entries: [Entry], given_kinds: [Kind?], nodes: List<Node> }
 
 type Node {
   parent: Int?,  // This is none for the highest folder that a relative path leads up to.
@@ -47,6 +47,7 @@ pub fn start() -> Place { Place { node: start_node } }
 pub fn Tree.new(listed: Listing) -> Tree {
   var tree = Tree {
     entries: listed.entries,
+    given_kinds: listed.given_kinds,
     nodes: [Node { parent: root_node, is_folder: true }, Node { parent: none, is_folder: true }],
   }
 
@@ -133,13 +134,16 @@ fn Tree.add_rows_under(self, place: Place, scope: Scope, edit rows: List<Int>) {
   }
 
   while waiting.pop() is some(at) {
+    // Different files can be listed under one name. If one is a link, only a line that gives
+    // another kind shows that there's more there than the link.
     node = @nodes[at]
-    if node.link_row is not none { continue }
-
+    has_link = node.link_row is not none
     for row in node.rows {
+      if has_link and @given_kinds[row] is none | some(:link) { continue }
       if keeps(scope, @entries[row].kind) { rows.push(row) }
     }
 
+    if has_link and not node.rows.any(row => @given_kinds[row] is some(:directory)) { continue }
     for _, child in node.children { waiting.push(child) }
   }
 }
