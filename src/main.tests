@@ -1040,3 +1040,37 @@ test "-R and find reach a folder whose name a link has before its first arrow" w
     ])
   })
 }
+
+test "a row keeps its name after a group with a number in it, or a size with a k" with scenarios {
+  with_tool(() => {
+    script = ["chmod 600 key*"]
+    files = [
+      "-rw-r--r-- 1 ann domain users  5 Jan  6 16:08 key1",
+      "-rw-r--r-- 1 ann tier 1 admins 5 Jan  6 16:08 key2",
+      "-rw-r--r-- 1 0 0 0 2.0k Jan  6 16:08 key3",
+      "-rw-r--r-- 1 ann level 2 help desk 1.2M 2027-01-06 16:08 key4",
+      "-rw-r--r-- 1 ann staff 837 janv.  6 05:58 6 May 2024 notes",
+    ]
+
+    expect preview_of(script, files) == prints([
+      "Creation mask: 022 (assumed)",
+      "",
+      "Line 1: chmod 600 key*",
+      "  600",
+      "    owner: set to read and write",
+      "    group and others: set to no permissions",
+      "    clear set-user-ID and set-group-ID, except on a directory",
+      "    clear the sticky bit",
+      "  4 of 4 modes would change.",
+      "",
+      "Before               After            Name",
+      "0644 -rw-r--r--  ->  0600 -rw-------  key1",
+      "0644 -rw-r--r--  ->  0600 -rw-------  key2",
+      "0644 -rw-r--r--  ->  0600 -rw-------  key3",
+      "0644 -rw-r--r--  ->  0600 -rw-------  key4",
+      "0644 -rw-r--r--  ==  0644 -rw-r--r--  1 ann staff 837 janv.  6 05:58 6 May 2024 notes",
+      "",
+      "4 of 5 modes would change.",
+    ])
+  })
+}
