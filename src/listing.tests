@@ -199,29 +199,66 @@ test "a line with just an octal mode and a name keeps the whole name" (picks: Pi
   expect names_in(["644 {name}"]) == [name]
 }
 
+const known_dates = [
+  "Jan  6 05:58",
+  "Jan 16  2024",
+  " 6 Jan 05:58",
+  "16. Jan 2024",
+  "Jan  6 05:58:49 2027",
+  "01-06 05:58",
+  "2024-01-06 ",
+  "2027-01-06 05:58",
+  "2027-01-06 05:58:49",
+  "2027-01-06 05:58:49.000000000 -0500",
+]
+
 test "the whole name and no more is found, with any owners, size and known date" (picks: Picks) {
   owners = each("", "ann", "ann ann", "0 0", "0 0 0", "1000 May", "Jan 12", "ann domain users")
-  size = each("0", "12", "4096", "1.2M", "1,   3")
-  date = each(
-    "Jan  6 05:58",
-    "Jan 16  2024",
-    " 6 Jan 05:58",
-    "16. Jan 2024",
-    "Jan  6 05:58:49 2027",
-    "01-06 05:58",
-    "2024-01-06 ",
-    "2027-01-06 05:58",
-    "2027-01-06 05:58:49",
-    "2027-01-06 05:58:49.000000000 -0500",
-  )
+  size = each("0", "12", "4096", "1.2M", "2.0k", "1,   3")
+  date = each(known_dates)
 
   name = odd_name(picks)
   expect names_in(["-rw-r--r-- 1 {owners} {size} {date} {name}"]) == [name]
 }
 
+test "the name is found with a number anywhere in the group, and with an author" (picks: Picks) {
+  owner = each("ann", "1000")
+  group = each("1", "tier 1", "1 admins", "tier 1 admins", "help desk 12 May staff")
+  author = each("", owner)
+  (kind, size) = each(("-", "5"), ("-", "1000"), ("d", "1.2M"), ("-", "2.0k"), ("c", "1,   3"))
+  name = odd_name(picks)
+  for date in known_dates {
+    expect names_in(["{kind}rw-r--r-- 1 {owner} {group} {author} {size} {date} {name}"]) == [name]
+  }
+}
+
 test "after an unknown date, no name makes a part of the line go missing" (picks: Picks) {
-  date = each("janv.  6 05:58", " 6 janv.  2024", "6. Mär 05:58", "06.01.2027", "1月  6 05:58")
-  rest = "1 {each("ann ann", "0 0")} 837 {date} {odd_name(picks)}{each("", " May 6 2024 a")}"
+  owners = each("ann ann", "0 0", "ann domain users", "ann tier 1 admins")
+  date = each(
+    "janv.  6 05:58",
+    "janv.  6  2024",
+    " 6 janv.  2024",
+    "January 6, 2024",
+    "6. Mär 05:58",
+    "06.01.2027",
+    "Wed 06.01.2027",
+    "1月  6 05:58",
+  )
+  name = each("", "May 6 2024 ") + odd_name(picks) + each("", " May 6 2024 a")
+  rest = "1 {owners} 837 {date} {name}"
+  expect names_in(["-rw-r--r-- {rest}"]) == [rest]
+}
+
+test "no more is guessed about a group or a size" {
+  rest = each(
+    "1 ann tier 1 level 2 admins 5 Jan  6 16:08 key",
+    "1 ann tier 1 2 admins 5 Jan  6 16:08 key",
+    "1 ann the 2nd floor 5 Jan  6 16:08 key",
+    "1 0 0 0 2.0m Jan  6 16:08 key",
+    "1 ann 837  6 janv.  2024 6 May 2024 notes",
+    "1 ann staff 837  1  6  2024 10k 6 May 2024 results",
+  )
+
   expect names_in(["-rw-r--r-- {rest}"]) == [rest]
 }
 

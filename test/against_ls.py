@@ -33,14 +33,14 @@ wanted = sorted((stat.filemode(os.stat(f"{folder}/{name}").st_mode), f"{folder}/
 
 
 def explain(options, style):
-    listing = subprocess.run(["ls", options, f"--time-style={style}", *TOPS], check=True,
+    listing = subprocess.run(["ls", *options.split(), f"--time-style={style}", *TOPS], check=True,
                              capture_output=True, env={"PATH": os.environ["PATH"], "LC_ALL": "C"})
     return subprocess.run([PROGRAM, "explain", "a+", "--listing", "-"], input=listing.stdout,
                           capture_output=True)
 
 
 for style in STYLES:
-    for options in ["-lR", "-lRh", "-lRn", "-lRo", "-lRgo"]:
+    for options in ["-lR", "-lRh", "-lRn", "-lRo", "-lRgo", "-lR --si", "-lRn --author --si"]:
         report = explain(options, style).stdout.decode()
         rows = report.split("Name\n")[1].splitlines()[:-2]
         shown = sorted((row[5:15], row[38:]) for row in rows)
