@@ -56,6 +56,14 @@ A listing may join several runs of `ls`, and lines of your own. So take care wit
 - Run `ls` with `LC_ALL=C.UTF-8`, since a `total` line in another language is refused. And after a date
   in another language, all that follows the mode is taken as the name. It also keeps names that aren't
   ASCII, which `ls -q` prints as `??????` under `LC_ALL=C`.
+- A group may have one number between its words, as `tier 1 admins` does, and a size may end with `k`,
+  as from `ls --si`. If a group has more numbers, or a word such as `2nd`, all that follows the mode may
+  be taken as the name.
+- So a line with an unknown date can be misread if its name has a known one, and what comes before that
+  fits this layout. `ann staff 837 today 5 May 6 2024 notes` has the group `staff 837 today`.
+- A name loses its leading blanks, and its start too if that looks like the details of `ls -l`, as in
+  `2024 1040 Apr 15 2025 filed.pdf`. Listing with `find .` avoids both.
+- Marks from `ls -F` and quotes from ls become part of a name, and a NUL byte ends no line.
 - A name with a line break in it is read as two lines. `ls -q` prevents that.
 - `ls -s` or `ls -i` without `-l` gives lines such as `4 notes`, which is read as mode 0004.
 - `644 a:` just above a `total` is taken for a heading, and gets no row. `2024 photos:` with no `total`
