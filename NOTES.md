@@ -1,10 +1,10 @@
 # Notes
 
 ## Open questions
-- With `--combined`, should a row be marked if it was reached but has no expression? That happens
-  after `umask 027` and `chmod +u a`, since no expression does the same under the first line's mask,
-  022. Rule 3 forbids one that's only close. The row is printed as now, as the ticket says of a row
-  with no expression to show, so it ends like one that no target reached.
+- Should `-R` and find reach a link's name that's listed as a directory only through the link? That's
+  `current/.` from `ls -la current/`, or `current/` from `find current/`. Names are compared as paths,
+  so by rule 17 that row and what's under it are reached. chmod only changes them if it also comes to
+  the folder that the link leads to, and a preview doesn't work that out.
 
 ## Rules that must always hold
 1. A capital X grants execute only to directories and to files that already have an execute bit.
@@ -52,7 +52,9 @@
 - The dates that are known in an `ls -l` line are English ones, with or without seconds, and those of
   `--time-style=iso`, `long-iso` and `full-iso`. With any other, all that follows the mode is shown as
   the name.
-- Control characters and bytes that aren't UTF-8 in a name are shown as U+FFFD.
+- A number between a group's words is all digits. An author after those words may be a number only if
+  it's the same as the owner.
+ that aren't UTF-8 in a name are shown as U+FFFD.
 - The lines that explain one operator happen at once. In them, "now" and "already" mean just before
   that operator, and after any that came before it.
 - A clause that names no class gets a note of all that the creation mask holds back, even permissions

@@ -184,6 +184,7 @@ rest of the report is the same. For the script above:
   `-g`, with no class in front, under a later mask that holds back a part of a class. Under 027, `+u`
   gives the group the owner's read and execute but not write, which nothing does under 022. The row
   still gets one if, say, `g-w` or an octal mode follows, though a more roundabout one may be missed.
+  A row without one isn't marked, so it ends like a row that no target reached.
 - Rows that the same lines reached share the work. It's slower if many overlapping `*` targets give
   most rows chains of their own.
 
@@ -304,6 +305,10 @@ The program only reads files, and runs no other program.
   words and commands, following `umask` and `cd`, finding a target's rows and refusing links.
   test/against_sh.py has dash run 300 drawn scripts on real trees, and is skipped without dash or
   GNU's tools.
+- That a line is refused if it continues a skipped one, or is a `cd` or `umask` after an open `(`.
+  test/against_bash.py draws 400 scripts with commands of several lines. Each has to be refused, or show
+  the modes that bash leaves. It's skipped without bash.
+- That `-R` and find reach the rows that have a link's name. A test draws such listings, in any order.
 - What a preview says under each line, with its count.
 - That `--combined` leaves the rest of the report alone, and that a row that wasn't reached has no
   expression. test/against_sh.py compares both reports, and has GNU chmod apply each expression.
