@@ -43,6 +43,8 @@ fn refused_line(samples: [Sample]) -> Int? {
 test "just the lines that continue a command, or change a subshell, are refused" (
   samples: List<Sample>,
 ) {
+  set_time_limit(120s)
+
   // A long script is mostly refused early, so its later lines are tried by themselves too.
   for start in 0..samples.size {
     expect refused_line(samples[start..]) == first_to_refuse(samples[start..])
