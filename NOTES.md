@@ -54,7 +54,7 @@
   the name.
 - A number between a group's words is all digits. An author after those words may be a number only if
   it's the same as the owner.
- that aren't UTF-8 in a name are shown as U+FFFD.
+- Control characters and bytes that aren't UTF-8 in a name are shown as U+FFFD.
 - The lines that explain one operator happen at once. In them, "now" and "already" mean just before
   that operator, and after any that came before it.
 - A clause that names no class gets a note of all that the creation mask holds back, even permissions
