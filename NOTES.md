@@ -1,39 +1,30 @@
 # Notes
 
-## Open questions
-- Should `-R` and find reach a link's name that's listed as a directory only through the link? That's
-  `current/.` from `ls -la current/`, or `current/` from `find current/`. Names are compared as paths,
-  so by rule 17 that row and what's under it are reached. chmod only changes them if it also comes to
-  the folder that the link leads to, and a preview doesn't work that out.
-
 ## Rules that must always hold
 1. A capital X grants execute only to directories and to files that already have an execute bit.
 2. All 4,096 modes survive the trip between octal and listing form.
-3. A collapsed expression has the same effect as the chain it replaces.
-4. A collapsed expression has no useless clause left in it.
-5. The mode that I'm shown after a change is the one that GNU chmod would leave.
-6. A symbolic clause that names classes leaves the others alone. One that names none never grants
+3. A collapsed expression has the same effect as the chain it replaces, and has no useless clause.
+4. The mode that I'm shown after a change is the one that GNU chmod would leave. In a preview, that's
+   the mode that sh and chmod would leave if root ran the followed lines, so a row that no target
+   reaches keeps its mode.
+5. A symbolic clause that names classes leaves the others alone. One that names none never grants
    what the creation mask holds back.
-7. My real files are never touched.
-8. An explanation names just the classes and permissions that its clause acts on.
-9. `translate` shows a symbolic mode as a number only if every regular file would end up with it.
-10. If a listing gives no kinds, a name with something listed under it is always changed as a
-    directory, whatever the order of the lines.
-11. A line that says its kind is never shown or changed as another kind.
-12. In a preview, every row ends with the mode that sh and GNU chmod would leave, if root ran the
-    followed lines.
-13. A row that no target reaches keeps its mode.
-14. A line with chmod, umask, cd, pushd or popd is followed or refused, never skipped.
-15. Under the mask on the report's first line, a row's combined expression has the same effect as all
-    the changes that reached the row, each under the mask that was in force for it.
-16. `--combined` changes nothing in a report but the ends of the table's rows.
-17. A link never keeps `-R` or find from a row of the same name whose line gives another kind, nor from
+6. My real files are never touched.
+7. An explanation names just the classes and permissions that its clause acts on.
+8. `translate` reads a symbolic mode as it would act on a regular file, and shows it as a number only if
+   every regular file would end up with it.
+9. A line that says its kind is never shown or changed as another kind. Any other name with something
+   listed under it is always changed as a directory, whatever the order of the lines.
+10. A line with chmod, umask, cd, pushd or popd is followed or refused, never skipped.
+11. A link never keeps `-R` or find from a row of the same name whose line gives another kind, nor from
     what's under such a directory, whatever the order of the lines.
+12. `--combined` changes nothing in a report but the ends of the table's rows. Under the mask on the
+    report's first line, a row's expression has the same effect as all the changes that reached the row,
+    each under the mask that was in force for it.
 
 ## Other rules
 - `-rw-r--r--` is both a listing and a valid change. `translate` reads it as a listing. `explain` and
   `collapse` read it as chmod would, as a change that removes permissions.
-- `translate` reads a symbolic mode as it would act on a regular file.
 - An octal mode can't be joined to other clauses by a comma, as in chmod. Digits after an operator,
   as in `+111`, can, and they ignore the creation mask.
 - A symbolic link's own mode never changes. What chmod would do to its target isn't shown, unless the

@@ -155,7 +155,8 @@ A preview has these limits:
 - A link's name ends before its first ` -> `. So a link that find lists in a folder `v1 -> v2` is taken
   to be called `v1`, and `chmod 600 v1/key` is refused.
 - A link that's listed as a directory too, as by `ls -la current/`, looks like two files with one name.
-  So `-R` and find reach what was listed through it.
+  So `-R` and find reach that directory and what was listed through it. chmod only changes those if it
+  also comes to the folder that the link leads to, so they may look safer than they will be.
 - Relative names in the listing start where the script starts. That folder's own path isn't known, so
   `a` is never the same as `/srv/app/a` or `../app/a`. If the script begins with `cd /srv/app`, list
   absolute paths.
