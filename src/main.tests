@@ -11,6 +11,48 @@ fn refuses(message: Str) -> CommandResult {
   CommandResult { exit_code: 2, stderr: "filemode: {message}\n" }
 }
 
+// Runs explain on a listing, and returns the lines below the table's heading.
+fn table_for(arguments: Str, files: [Str]) -> List<Text> {
+  write_file("files", text_of(files))
+  run = run_command("explain {arguments} --listing files")
+  expect run.exit_code == 0 and run.stderr == ""
+  (run.stdout.cut_text(" Name\n").1 else "").lines().map(line => "{line}")
+}
+
+// Runs preview with the script in deploy.sh and the listing in files. If `arguments` has a dash in
+// place of one of those names, that one comes from standard input.
+fn preview_of(
+  script: [Str],
+  files: [Str],
+  arguments: Str = "deploy.sh --listing files",
+) -> CommandResult {
+  var input = ""
+  for (name, text) in [("deploy.sh", text_of(script)), ("files", text_of(files))] {
+    if arguments.words().has(name) { write_file(name, text) } else { input = text }
+  }
+
+  run_command("preview {arguments}", input: input)
+}
+
+const two_keys = ["-rw-r--r-- key", "drwxr-xr-x site", "-rw-r--r-- site/key"]
+
+// What a preview has under a line with one of these changes.
+const explanation_of_600 = """
+    600
+      owner: set to read and write
+      group and others: set to no permissions
+      clear set-user-ID and set-group-ID, except on a directory
+      clear the sticky bit
+  """
+
+const explanation_of_755 = """
+    755
+      owner: set to read, write and execute
+      group and others: set to read and execute
+      clear set-user-ID and set-group-ID, except on a directory
+      clear the sticky bit
+  """
+
 test "translate takes a mode in any form, even one that looks like an option" with scenarios {
   with_tool(() => {
     expect run_command("translate 2755 -rw-r--r-- ---------- --x--x--x drwxrwxrwt") == prints([
@@ -89,20 +131,18 @@ test "explain goes through the clauses, and then collapses them" with scenarios 
 test "explain shows every mode in a listing before and after" with scenarios {
   with_tool(() => {
     write_file("files", "400 notes\n577 run\n2600 site/\nlrwxrwxrwx here -> site\n644 fine\n")
-    expect run_command("explain u+rwX,go-w --listing files").stdout.ends_with(
-      prints([
-        "As one expression, under any mask: u+rwX,go-w",
-        "",
-        "Before               After            Name",
-        "0400 -r--------  ->  0600 -rw-------  notes",
-        "0577 -r-xrwxrwx  ->  0755 -rwxr-xr-x  run",
-        "2600 drw---S---  ->  2700 drwx--S---  site/",
-        "0777 lrwxrwxrwx  ==  0777 lrwxrwxrwx  here -> site  (a link's own mode never changes)",
-        "0644 -rw-r--r--  ==  0644 -rw-r--r--  fine",
-        "",
-        "3 of 5 modes would change.",
-      ]).stdout
-    )
+    expect run_command("explain u+rwX,go-w --listing files").stdout.ends_with(text_of([
+      "As one expression, under any mask: u+rwX,go-w",
+      "",
+      "Before               After            Name",
+      "0400 -r--------  ->  0600 -rw-------  notes",
+      "0577 -r-xrwxrwx  ->  0755 -rwxr-xr-x  run",
+      "2600 drw---S---  ->  2700 drwx--S---  site/",
+      "0777 lrwxrwxrwx  ==  0777 lrwxrwxrwx  here -> site  (a link's own mode never changes)",
+      "0644 -rw-r--r--  ==  0644 -rw-r--r--  fine",
+      "",
+      "3 of 5 modes would change.",
+    ]))
   })
 }
 
@@ -128,14 +168,6 @@ test "a listing that's missing or wrong is refused" with scenarios {
     expect run_command("explain +w --listing -", input: "644 a\n644")
       == refuses("line 2 of the listing: expected a file's name after the mode")
   })
-}
-
-// Runs explain on a listing, and returns the lines below the table's heading.
-fn table_for(arguments: Str, lines: [Str]) -> List<Text> {
-  write_file("files", lines.join("\n") + "\n")
-  run = run_command("explain {arguments} --listing files")
-  expect run.exit_code == 0 and run.stderr == ""
-  (run.stdout.cut_text(" Name\n").1 else "").lines().map(line => "{line}")
 }
 
 test "the directories that find lists without kinds are changed as directories" with scenarios {
@@ -268,7 +300,7 @@ test "names are compared with their headings' folders in front" with scenarios {
 
 test "preview gives each line its own targets, under the mask then in force" with scenarios {
   with_tool(() => {
-    write_file("deploy.sh", text_of([
+    script = [
       "#!/bin/sh",
       "set -e",
       "",
@@ -276,9 +308,9 @@ test "preview gives each line its own targets, under the mask then in force" wit
       "sudo chmod 600 ./site/private/key   # keep it secret",
       "umask 027",
       "chmod +x site/bin/*.sh",
-    ]))
+    ]
 
-    write_file("files", text_of([
+    files = [
       "drwxrwxrwx site",
       "-rw-rw-rw- site/index.html",
       "drwxrwsr-x site/private",
@@ -287,7 +319,7 @@ test "preview gives each line its own targets, under the mask then in force" wit
       "-rw-r--r-- site/bin/run.sh",
       "-rw-r--r-- site/bin/.old.sh",
       "-rw-rw-rw- site.old/index.html",
-    ]))
+    ]
 
     stdout = text_of([
       "Creation mask: 022 (assumed)",
@@ -302,11 +334,7 @@ test "preview gives each line its own targets, under the mask then in force" wit
       "    group and others: remove write",
       "  3 of 7 modes would change.",
       "Line 5: sudo chmod 600 ./site/private/key   # keep it secret",
-      "  600",
-      "    owner: set to read and write",
-      "    group and others: set to no permissions",
-      "    clear set-user-ID and set-group-ID, except on a directory",
-      "    clear the sticky bit",
+      explanation_of_600,
       "  1 of 1 mode would change.",
       "Line 6: umask 027",
       "Line 7: chmod +x site/bin/*.sh",
@@ -328,21 +356,21 @@ test "preview gives each line its own targets, under the mask then in force" wit
       "5 of 8 modes would change.",
     ])
 
-    expect run_command("preview deploy.sh --listing files") == CommandResult { stdout }
+    expect preview_of(script, files) == CommandResult { stdout }
   })
 }
 
 test "preview follows cd and find, on a listing from standard input" with scenarios {
   with_tool(() => {
-    write_file("deploy.sh", text_of([
+    script = [
       "cd /srv/app",
       `find . -type d -exec chmod 755 {} +`,
       `sudo find . -type f -exec chmod go-w {} \;`,
       "cd data",
       "chmod g+w ../log*/",
-    ]))
+    ]
 
-    input = text_of([
+    files = [
       "drwxrws--- /srv/app",
       "drwx------ /srv/app/data",
       "-rw-rw-rw- /srv/app/data/a.csv",
@@ -351,18 +379,14 @@ test "preview follows cd and find, on a listing from standard input" with scenar
       "drwxr-xr-x /srv/app/logs",
       "-rw-r--r-- /srv/app/login.php",
       "-rw-rw-rw- srv/app/other",
-    ])
+    ]
 
     stdout = text_of([
       "Creation mask: 022 (assumed)",
       "",
       "Line 1: cd /srv/app",
       `Line 2: find . -type d -exec chmod 755 {} +`,
-      "  755",
-      "    owner: set to read, write and execute",
-      "    group and others: set to read and execute",
-      "    clear set-user-ID and set-group-ID, except on a directory",
-      "    clear the sticky bit",
+      explanation_of_755,
       "  2 of 3 modes would change.",
       `Line 3: sudo find . -type f -exec chmod go-w {} \;`,
       "  go-w",
@@ -387,19 +411,15 @@ test "preview follows cd and find, on a listing from standard input" with scenar
       "4 of 8 modes would change.",
     ])
 
-    expect run_command("preview deploy.sh --listing -", input: input) == CommandResult { stdout }
+    expect preview_of(script, files, "deploy.sh --listing -") == CommandResult { stdout }
   })
 }
 
 test "preview reaches each row that ls -laR has for a directory" with scenarios {
   with_tool(() => {
-    write_file("deploy.sh", text_of([
-      "chmod o-rx -R site/",
-      "chmod g+w site",
-      "chmod g+s site/css",
-    ]))
+    script = ["chmod o-rx -R site/", "chmod g+w site", "chmod g+s site/css"]
 
-    write_file("files", text_of([
+    files = [
       "site:",
       "total 16",
       "drwxr-xr-x 1 ann staff 12 Jan  6 05:58 .",
@@ -413,7 +433,7 @@ test "preview reaches each row that ls -laR has for a directory" with scenarios 
       "drwxr-xr-x 1 ann staff 12 Jan  6 05:58 .",
       "drwxr-xr-x 1 ann staff 12 Jan  6 05:58 ..",
       "-rw-r--r-- 1 ann staff 12 Jan  6 05:58 a.css",
-    ]))
+    ]
 
     stdout = text_of([
       "Creation mask: 022 (assumed)",
@@ -444,14 +464,14 @@ test "preview reaches each row that ls -laR has for a directory" with scenarios 
       "6 of 8 modes would change.",
     ])
 
-    expect run_command("preview deploy.sh --listing files") == CommandResult { stdout }
+    expect preview_of(script, files) == CommandResult { stdout }
   })
 }
 
 test "preview names the targets that reach no row, and changes a row once for each that does"
     with scenarios {
   with_tool(() => {
-    write_file("files", text_of([
+    files = [
       "775 my docs",
       "666 my docs/cv.txt",
       "666 my docs/old/cv.txt",
@@ -459,13 +479,13 @@ test "preview names the targets that reach no row, and changes a row once for ea
       "666 ab",
       "640 web/a#1",
       "640 web/b",
-    ]))
+    ]
 
-    input = text_of([
+    script = [
       `mkdir -p "$HOME/abcd"`,
       `  chmod -w 'my docs'/* "a*" "web" logs/*.log`,
       "chmod -R -- o=g,g=u web web/a#1",
-    ])
+    ]
 
     stdout = text_of([
       "Creation mask: 002",
@@ -500,15 +520,9 @@ test "preview names the targets that reach no row, and changes a row once for ea
       "4 of 7 modes would change.",
     ])
 
-    expect run_command("preview - --listing files --umask 002", input: input)
+    expect preview_of(script, files, "- --listing files --umask 002")
       == CommandResult { exit_code: 1, stdout }
   })
-}
-
-fn preview_of(script: [Str], files: [Str]) -> CommandResult {
-  write_file("deploy.sh", text_of(script))
-  write_file("files", text_of(files))
-  run_command("preview deploy.sh --listing files")
 }
 
 test "preview refuses the first line that it can't follow, and says why" with scenarios {
@@ -565,21 +579,16 @@ test "a script keeps its tabs, and can't send control codes to the terminal" wit
 
 test "--combined ends each row that's reached with one expression" with scenarios {
   with_tool(() => {
-    write_file("deploy.sh", text_of([
-      "set -e",
-      "chmod -R go-w site",
-      "chmod u+x site/*.sh",
-      "chmod 600 site/key",
-    ]))
+    script = ["set -e", "chmod -R go-w site", "chmod u+x site/*.sh", "chmod 600 site/key"]
 
-    write_file("files", text_of([
+    files = [
       "drwxrwxrwx site",
       "-rw-rw-rw- site/run.sh",
       "-rw-r--r-- site/index.html",
       "-rw-rw-r-- site/key",
       "lrwxrwxrwx site/home -> index.html",
       "-rw-rw-rw- notes.txt",
-    ]))
+    ]
 
     stdout = text_of([
       "Creation mask: 022 (assumed)",
@@ -595,11 +604,7 @@ test "--combined ends each row that's reached with one expression" with scenario
       "    owner: add execute",
       "  1 of 1 mode would change.",
       "Line 4: chmod 600 site/key",
-      "  600",
-      "    owner: set to read and write",
-      "    group and others: set to no permissions",
-      "    clear set-user-ID and set-group-ID, except on a directory",
-      "    clear the sticky bit",
+      explanation_of_600,
       "  1 of 1 mode would change.",
       "",
       "Before               After            Name",
@@ -613,38 +618,35 @@ test "--combined ends each row that's reached with one expression" with scenario
       "3 of 6 modes would change.",
     ])
 
-    expect run_command("preview deploy.sh --listing files --combined") == CommandResult { stdout }
+    expect preview_of(script, files, "deploy.sh --listing files --combined")
+      == CommandResult { stdout }
   })
 }
 
 test "a combined expression is octal if an octal mode does the same" with scenarios {
   with_tool(() => {
-    write_file("deploy.sh", text_of([
+    script = [
       "cd /srv/app",
       `find . -type d -exec chmod 755 {} +`,
       `find . -type f -exec chmod 644 {} +`,
       "chmod g+ws data",
       "chmod a+x bin/run",
-    ]))
+    ]
 
-    input = text_of([
+    files = [
       "drwx------ /srv/app",
       "drwx------ /srv/app/data",
       "-rw------- /srv/app/data/a.csv",
       "-rw------- /srv/app/bin/run",
       "prw-rw-rw- /srv/app/pipe",
-    ])
+    ]
 
     stdout = text_of([
       "Creation mask: 022 (assumed)",
       "",
       "Line 1: cd /srv/app",
       `Line 2: find . -type d -exec chmod 755 {} +`,
-      "  755",
-      "    owner: set to read, write and execute",
-      "    group and others: set to read and execute",
-      "    clear set-user-ID and set-group-ID, except on a directory",
-      "    clear the sticky bit",
+      explanation_of_755,
       "  2 of 2 modes would change.",
       `Line 3: find . -type f -exec chmod 644 {} +`,
       "  644",
@@ -672,14 +674,13 @@ test "a combined expression is octal if an octal mode does the same" with scenar
       "4 of 5 modes would change.",
     ])
 
-    expect run_command("preview --combined deploy.sh --listing -", input: input)
-      == CommandResult { stdout }
+    expect preview_of(script, files, "--combined deploy.sh --listing -") == CommandResult { stdout }
   })
 }
 
 test "a row that's reached has an expression even if it stays the same" with scenarios {
   with_tool(() => {
-    write_file("deploy.sh", text_of([
+    script = [
       "chmod a+x a",
       "chmod u+r a b",
       "chmod u+w a b",
@@ -687,14 +688,14 @@ test "a row that's reached has an expression even if it stays the same" with sce
       "chmod a-x a",
       "chmod u+u c",
       "chmod o+ d",
-    ]))
+    ]
 
-    write_file("files", text_of([
+    files = [
       "466 a",
       "644 b",
       "640 c",
       "755 d/",
-    ]))
+    ]
 
     stdout = text_of([
       "Creation mask: 022 (assumed)",
@@ -737,19 +738,20 @@ test "a row that's reached has an expression even if it stays the same" with sce
       "1 of 4 modes would change.",
     ])
 
-    expect run_command("preview deploy.sh --listing files --combined") == CommandResult { stdout }
+    expect preview_of(script, files, "deploy.sh --listing files --combined")
+      == CommandResult { stdout }
   })
 }
 
 test "a change that reaches a row twice is combined twice" with scenarios {
   with_tool(() => {
-    write_file("files", text_of([
+    files = [
       "750 web",
       "640 web/a",
       "640 web/b",
-    ]))
+    ]
 
-    input = text_of(["chmod -R o=g,g=u web web/a logs"])
+    script = ["chmod -R o=g,g=u web web/a logs"]
 
     stdout = text_of([
       "Creation mask: 022 (assumed)",
@@ -772,25 +774,25 @@ test "a change that reaches a row twice is combined twice" with scenarios {
       "3 of 3 modes would change.",
     ])
 
-    expect run_command("preview - --combined --listing files", input: input)
+    expect preview_of(script, files, "- --combined --listing files")
       == CommandResult { exit_code: 1, stdout }
   })
 }
 
 test "a combined expression is for the mask that's given" with scenarios {
   with_tool(() => {
-    write_file("deploy.sh", text_of([
+    script = [
       "chmod u+x a b",
       "chmod +x a",
       "chmod =rw c",
       "chmod g+r c",
-    ]))
+    ]
 
-    write_file("files", text_of([
+    files = [
       "-rw-r--r-- a",
       "-rw-r--r-- b",
       "-rwxrwxrwx c",
-    ]))
+    ]
 
     stdout = text_of([
       "Creation mask: 077",
@@ -825,16 +827,16 @@ test "a combined expression is for the mask that's given" with scenarios {
       "3 of 3 modes would change.",
     ])
 
-    expect run_command("preview deploy.sh --listing files --combined --umask 077")
+    expect preview_of(script, files, "deploy.sh --listing files --combined --umask 077")
       == CommandResult { stdout }
   })
 }
 
 test "--combined is only for preview, and a refused script still prints nothing" with scenarios {
   with_tool(() => {
-    write_file("deploy.sh", text_of(["chmod u+x a", "chmod 600 $KEY"]))
-    write_file("files", "-rw-r--r-- a\n")
-    expect run_command("preview deploy.sh --listing files --combined")
+    script = ["chmod u+x a", "chmod 600 $KEY"]
+    files = ["-rw-r--r-- a"]
+    expect preview_of(script, files, "deploy.sh --listing files --combined")
       == refuses(`line 2 of the script: sh treats $ specially, at $KEY`)
 
     run = run_command("explain u+x --combined")
@@ -844,28 +846,25 @@ test "--combined is only for preview, and a refused script still prints nothing"
 
 test "after a umask line, a combined expression is still for the first mask" with scenarios {
   with_tool(() => {
-    write_file("files", text_of(["644 a", "644 b", "600 c", "600 d"]))
-    input = text_of([
+    files = ["644 a", "644 b", "600 c", "600 d"]
+    script = [
       "chmod +w a",
       "umask 027",
       "chmod +x a b",
       "chmod +u c d",
       "chmod 400 d",
-    ])
+    ]
 
-    expect run_command("preview - --listing files --combined", input: input).stdout
-      .ends_with(text_of([
-        "0644 -rw-r--r--  ->  0754 -rwxr-xr--  a  [+w,ug+x]",
-        "0644 -rw-r--r--  ->  0754 -rwxr-xr--  b  [ug+x]",
-        "0600 -rw-------  ->  0640 -rw-r-----  c",
-        "0600 -rw-------  ->  0400 -r--------  d  [400]",
-        "",
-        "4 of 4 modes would change.",
-      ]))
+    expect preview_of(script, files, "- --listing files --combined").stdout.ends_with(text_of([
+      "0644 -rw-r--r--  ->  0754 -rwxr-xr--  a  [+w,ug+x]",
+      "0644 -rw-r--r--  ->  0754 -rwxr-xr--  b  [ug+x]",
+      "0600 -rw-------  ->  0640 -rw-r-----  c",
+      "0600 -rw-------  ->  0400 -r--------  d  [400]",
+      "",
+      "4 of 4 modes would change.",
+    ]))
   })
 }
-
-const two_keys = ["-rw-r--r-- key", "drwxr-xr-x site", "-rw-r--r-- site/key"]
 
 test "preview refuses pushd and popd" with scenarios {
   with_tool(() => {
@@ -922,19 +921,14 @@ test "preview follows a chmod in a subshell, and any line once a command has end
       "cd site",
       "chmod 640 key",
     ]
-    files = ["-rw-r--r-- key", "drwxr-xr-x site", "-rw-r--r-- site/key"]
 
-    expect preview_of(script, files) == prints([
+    expect preview_of(script, two_keys) == prints([
       "Creation mask: 022 (assumed)",
       "",
       "Line 2: (",
       "  skipped",
       "Line 3: chmod 600 key",
-      "  600",
-      "    owner: set to read and write",
-      "    group and others: set to no permissions",
-      "    clear set-user-ID and set-group-ID, except on a directory",
-      "    clear the sticky bit",
+      explanation_of_600,
       "  1 of 1 mode would change.",
       "Line 4: )",
       "  skipped",
@@ -1056,11 +1050,7 @@ test "a row keeps its name after a group with a number in it, or a size with a k
       "Creation mask: 022 (assumed)",
       "",
       "Line 1: chmod 600 key*",
-      "  600",
-      "    owner: set to read and write",
-      "    group and others: set to no permissions",
-      "    clear set-user-ID and set-group-ID, except on a directory",
-      "    clear the sticky bit",
+      explanation_of_600,
       "  4 of 4 modes would change.",
       "",
       "Before               After            Name",
