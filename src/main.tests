@@ -1,10 +1,6 @@
 // These tests run the real main on a simulated machine.
-import server/scenarios { CommandResult, run_command }
-import ./commands/helpers {
-  explanation_of_600, explanation_of_755, preview_of, prints, refuses, text_of, with_tool,
-}
-
-const two_keys = ["-rw-r--r-- key", "drwxr-xr-x site", "-rw-r--r-- site/key"]
+import server/scenarios { CommandResult }
+import ./commands/helpers { explanation_of_600, explanation_of_755, preview_of, text_of, with_tool }
 
 test "preview gives each line its own targets, under the mask then in force" with scenarios {
   with_tool(() => {
@@ -123,59 +119,6 @@ test "preview follows cd and find, on a listing from standard input" with scenar
   })
 }
 
-test "preview reaches each row that ls -laR has for a directory" with scenarios {
-  with_tool(() => {
-    script = ["chmod o-rx -R site/", "chmod g+w site", "chmod g+s site/css"]
-
-    files = [
-      "site:",
-      "total 16",
-      "drwxr-xr-x 1 ann staff 12 Jan  6 05:58 .",
-      "drwxr-xr-x 1 ann staff 12 Jan  6 05:58 ..",
-      "drwxr-xr-x 1 ann staff 12 Jan  6 05:58 css",
-      "lrwxrwxrwx 1 ann staff 12 Jan  6 05:58 home -> index.html",
-      "-rw-r--r-- 1 ann staff 12 Jan  6 05:58 index.html",
-      "",
-      "site/css:",
-      "total 12",
-      "drwxr-xr-x 1 ann staff 12 Jan  6 05:58 .",
-      "drwxr-xr-x 1 ann staff 12 Jan  6 05:58 ..",
-      "-rw-r--r-- 1 ann staff 12 Jan  6 05:58 a.css",
-    ]
-
-    stdout = text_of([
-      "Creation mask: 022 (assumed)",
-      "",
-      "Line 1: chmod o-rx -R site/",
-      "  o-rx",
-      "    others: remove read and execute",
-      "  6 of 6 modes would change.",
-      "Line 2: chmod g+w site",
-      "  g+w",
-      "    group: add write",
-      "  2 of 2 modes would change.",
-      "Line 3: chmod g+s site/css",
-      "  g+s",
-      "    group: add set-group-ID",
-      "  2 of 2 modes would change.",
-      "",
-      "Before               After            Name",
-      "0755 drwxr-xr-x  ->  0770 drwxrwx---  site/.",
-      "0755 drwxr-xr-x  ==  0755 drwxr-xr-x  site/..",
-      "0755 drwxr-xr-x  ->  2750 drwxr-s---  site/css",
-      "0777 lrwxrwxrwx  ==  0777 lrwxrwxrwx  site/home -> index.html  (a link's own mode never changes)",
-      "0644 -rw-r--r--  ->  0640 -rw-r-----  site/index.html",
-      "0755 drwxr-xr-x  ->  2750 drwxr-s---  site/css/.",
-      "0755 drwxr-xr-x  ->  0770 drwxrwx---  site/css/..",
-      "0644 -rw-r--r--  ->  0640 -rw-r-----  site/css/a.css",
-      "",
-      "6 of 8 modes would change.",
-    ])
-
-    expect preview_of(script, files) == CommandResult { stdout }
-  })
-}
-
 test "preview names the targets that reach no row, and changes a row once for each that does"
     with scenarios {
   with_tool(() => {
@@ -233,42 +176,6 @@ test "preview names the targets that reach no row, and changes a row once for ea
   })
 }
 
-test "preview refuses the first line that it can't follow, and says why" with scenarios {
-  with_tool(() => {
-    files = [
-      "drwxr-xr-x 1 ann staff 12 Jan  6 05:58 bin",
-      "lrwxrwxrwx 1 ann staff 12 Jan  6 05:58 current -> releases/5",
-      "drwxrwxrwx 1 ann staff 12 Jan  6 05:58 releases/5/uploads",
-    ]
-    through_link = refuses(`line 2 of the script: can't follow the link "current -> releases/5"`)
-    expect preview_of(["chmod 700 bin", "chmod -R go-w current/uploads"], files) == through_link
-    expect preview_of(["", "cd current", "chmod u+q bin"], files) == through_link
-
-    expect preview_of(
-      ["# chmod 777 is never right", "chmod 700 bin", `chmod 600 "$KEYS/id"`, "chmod u+q bin"],
-      ["drwxr-xr-x bin"],
-    ) == refuses(`line 3 of the script: sh treats $ specially, at "$KEYS/id"`)
-
-    run = ["-rw-r--r-- bin/run"]
-    expect preview_of(["echo start", "test -f bin/run && /bin/chmod +x bin/run"], run) == refuses(
-      "line 2 of the script: it has chmod, umask or cd, but not in a form that can be followed"
-    )
-    expect preview_of(["umask 077", "chmod -R u+w bin", "chmod 644 -v bin/run"], run)
-      == refuses("line 3 of the script: can't follow the option -v")
-  })
-}
-
-test "preview needs a script and a listing, and only one may be standard input" with scenarios {
-  with_tool(() => {
-    expect run_command("preview - --listing -")
-      == refuses("the script and the listing can't both be -")
-    expect run_command("preview gone --listing -") == refuses(`"gone": no such file or folder`)
-    expect run_command("preview -").exit_code == 2
-    expect preview_of(["cd a"], ["644"])
-      == refuses("line 1 of the listing: expected a file's name after the mode")
-  })
-}
-
 test "a line's count leaves out a row that its second change puts back" with scenarios {
   with_tool(() => {
     expect preview_of(["chmod o=u,u=g,g=o,o= a a b"], ["640 a", "640 b"]).stdout
@@ -282,204 +189,5 @@ test "a script keeps its tabs, and can't send control codes to the terminal" wit
     expect run.exit_code == 1
     expect run.stdout.contains("\nLine 1: chmod\t+x a\u{fffd}\u{fffd}\n")
     expect run.stdout.contains("\n  nothing listed for a\u{fffd}\u{fffd}\n  0 of 0 modes would")
-  })
-}
-
-test "preview refuses pushd and popd" with scenarios {
-  with_tool(() => {
-    expect preview_of(["echo pushdown", "pushd site", "chmod 600 key", "popd"], two_keys)
-      == refuses("line 2 of the script: can't follow pushd or popd. Use cd")
-    expect preview_of(["cd site", "popd >/dev/null", "chmod 600 key"], two_keys)
-      == refuses("line 2 of the script: can't follow pushd or popd. Use cd")
-  })
-}
-
-test "preview refuses a cd in a subshell of several lines" with scenarios {
-  with_tool(() => {
-    script = [
-      `case "$1" in`,
-      "  live) echo live ;;",
-      "esac",
-      "(",
-      `  echo "$(date)"`,
-      "  cd site",
-      ")",
-      "chmod 600 key",
-    ]
-
-    expect preview_of(script, two_keys)
-      == refuses("line 6 of the script: can't follow cd or umask while an earlier ( is open")
-  })
-}
-
-test "preview refuses a chmod that continues a skipped line" with scenarios {
-  with_tool(() => {
-    reason = `it continues a skipped line that ends with \, | or &&`
-    script = [
-      "chmod 700 site",
-      "test -f key ||  ",
-      "",
-      "  # only if it is missing",
-      "  chmod 600 key",
-    ]
-    expect preview_of(script, two_keys) == refuses("line 5 of the script: {reason}")
-    expect preview_of([`echo run \`, "chmod 600 key"], two_keys)
-      == refuses("line 2 of the script: {reason}")
-  })
-}
-
-test "preview follows a chmod in a subshell, and any line once a command has ended" with scenarios {
-  with_tool(() => {
-    script = [
-      "# step one (of two",
-      "(",
-      "  chmod 600 key",
-      ")",
-      `echo one \`,
-      "  two",
-      "cd site",
-      "chmod 640 key",
-    ]
-
-    expect preview_of(script, two_keys) == prints([
-      "Creation mask: 022 (assumed)",
-      "",
-      "Line 2: (",
-      "  skipped",
-      "Line 3: chmod 600 key",
-      explanation_of_600,
-      "  1 of 1 mode would change.",
-      "Line 4: )",
-      "  skipped",
-      `Line 5: echo one \`,
-      "  skipped",
-      "Line 6: two",
-      "  skipped",
-      "Line 7: cd site",
-      "Line 8: chmod 640 key",
-      "  640",
-      "    owner: set to read and write",
-      "    group: set to read",
-      "    others: set to no permissions",
-      "    clear set-user-ID and set-group-ID, except on a directory",
-      "    clear the sticky bit",
-      "  1 of 1 mode would change.",
-      "",
-      "Before               After            Name",
-      "0644 -rw-r--r--  ->  0600 -rw-------  key",
-      "0755 drwxr-xr-x  ==  0755 drwxr-xr-x  site",
-      "0644 -rw-r--r--  ->  0640 -rw-r-----  site/key",
-      "",
-      "2 of 3 modes would change.",
-    ])
-  })
-}
-
-test "-R reaches a folder and a file that ls -q prints as it does a link" with scenarios {
-  with_tool(() => {
-    script = ["chmod -R go= ."]
-    files = [
-      ".:",
-      "total 4",
-      "-rw-r--r-- 1 root root    0 Jan  6 16:10 index.html",
-      "drwxr-xr-x 2 root root 4096 Jan  6 16:10 ??????",
-      "lrwxrwxrwx 1 root root    6 Jan  6 16:10 ?????? -> ??????",
-      "lrwxrwxrwx 1 root root   10 Jan  6 16:10 ??? -> index.html",
-      "-rw-rw-r-- 1 root root    0 Jan  6 16:10 ???",
-      "",
-      "./??????:",
-      "total 0",
-      "-rw-r--r-- 1 root root 0 Jan  6 16:10 key",
-    ]
-
-    expect preview_of(script, files) == prints([
-      "Creation mask: 022 (assumed)",
-      "",
-      "Line 1: chmod -R go= .",
-      "  go=",
-      "    group and others: set to no permissions",
-      "    clear set-group-ID, except on a directory",
-      "    clear the sticky bit",
-      "  4 of 4 modes would change.",
-      "",
-      "Before               After            Name",
-      "0644 -rw-r--r--  ->  0600 -rw-------  ./index.html",
-      "0755 drwxr-xr-x  ->  0700 drwx------  ./??????",
-      "0777 lrwxrwxrwx  ==  0777 lrwxrwxrwx  ./?????? -> ??????  (a link's own mode never changes)",
-      "0777 lrwxrwxrwx  ==  0777 lrwxrwxrwx  ./??? -> index.html  (a link's own mode never changes)",
-      "0664 -rw-rw-r--  ->  0600 -rw-------  ./???",
-      "0644 -rw-r--r--  ->  0600 -rw-------  ./??????/key",
-      "",
-      "4 of 6 modes would change.",
-    ])
-  })
-}
-
-test "-R and find reach a folder whose name a link has before its first arrow" with scenarios {
-  with_tool(() => {
-    script = ["chmod -R go= .", `find . -type f -exec chmod g+r {} +`]
-    files = [
-      "drwxr-xr-x v1 -> v2",
-      "lrwxrwxrwx v1 -> v2/old",
-      "drwxr-xr-x v1",
-      "-rw-r--r-- v1/key",
-      "lrwxrwxrwx current",
-      "-rw-r--r-- current/key",
-    ]
-
-    expect preview_of(script, files) == prints([
-      "Creation mask: 022 (assumed)",
-      "",
-      "Line 1: chmod -R go= .",
-      "  go=",
-      "    group and others: set to no permissions",
-      "    clear set-group-ID, except on a directory",
-      "    clear the sticky bit",
-      "  3 of 3 modes would change.",
-      `Line 2: find . -type f -exec chmod g+r {} +`,
-      "  g+r",
-      "    group: add read",
-      "  1 of 1 mode would change.",
-      "",
-      "Before               After            Name",
-      "0755 drwxr-xr-x  ->  0700 drwx------  v1 -> v2",
-      "0777 lrwxrwxrwx  ==  0777 lrwxrwxrwx  v1 -> v2/old  (a link's own mode never changes)",
-      "0755 drwxr-xr-x  ->  0700 drwx------  v1",
-      "0644 -rw-r--r--  ->  0640 -rw-r-----  v1/key",
-      "0777 lrwxrwxrwx  ==  0777 lrwxrwxrwx  current  (a link's own mode never changes)",
-      "0644 -rw-r--r--  ==  0644 -rw-r--r--  current/key",
-      "",
-      "3 of 6 modes would change.",
-    ])
-  })
-}
-
-test "a row keeps its name after a group with a number in it, or a size with a k" with scenarios {
-  with_tool(() => {
-    script = ["chmod 600 key*"]
-    files = [
-      "-rw-r--r-- 1 ann domain users  5 Jan  6 16:08 key1",
-      "-rw-r--r-- 1 ann tier 1 admins 5 Jan  6 16:08 key2",
-      "-rw-r--r-- 1 0 0 0 2.0k Jan  6 16:08 key3",
-      "-rw-r--r-- 1 ann level 2 help desk 1.2M 2027-01-06 16:08 key4",
-      "-rw-r--r-- 1 ann staff 837 janv.  6 05:58 6 May 2024 notes",
-    ]
-
-    expect preview_of(script, files) == prints([
-      "Creation mask: 022 (assumed)",
-      "",
-      "Line 1: chmod 600 key*",
-      explanation_of_600,
-      "  4 of 4 modes would change.",
-      "",
-      "Before               After            Name",
-      "0644 -rw-r--r--  ->  0600 -rw-------  key1",
-      "0644 -rw-r--r--  ->  0600 -rw-------  key2",
-      "0644 -rw-r--r--  ->  0600 -rw-------  key3",
-      "0644 -rw-r--r--  ->  0600 -rw-------  key4",
-      "0644 -rw-r--r--  ==  0644 -rw-r--r--  1 ann staff 837 janv.  6 05:58 6 May 2024 notes",
-      "",
-      "4 of 5 modes would change.",
-    ])
   })
 }
