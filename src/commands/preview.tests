@@ -1,6 +1,7 @@
-// These tests run the real main on a simulated machine.
+// The report that preview gives for a script that it follows.
+
 import server/scenarios { CommandResult }
-import ./commands/helpers { explanation_of_600, explanation_of_755, preview_of, text_of, with_tool }
+import ./helpers { explanation_of_600, explanation_of_755, preview_of, text_of, with_tool }
 
 test "preview gives each line its own targets, under the mask then in force" with scenarios {
   with_tool(() => {
