@@ -1,5 +1,7 @@
+import ./helpers { actions_of }
+
 fn collapsed(changes: Str, masks: Masks = :every_mask) -> Text {
-  chain = changes.words().list().flat_map(change => syntax.actions_in(syntax.parse(change)))
+  chain = changes.words().list().flat_map(change => actions_of(change))
   expression(collapse(chain, masks), masks)
 }
 
@@ -68,13 +70,11 @@ test "a chain is written in octal only if that does the same to directories too"
 // This reads the written expression back and tries every mode, so it doesn't rely on the samples.
 test "the expression leaves every mode as the chain does" (chain: List<Action>, context: Context) {
   masks = each(Masks.every_mask, Masks.only(context.mask))
-  short = syntax.actions_in(syntax.parse(expression(collapse(chain, masks), masks)))
+  short = actions_of(expression(collapse(chain, masks), masks))
   for mode in u16(0)..4096 {
     expect actions.apply_all(short, mode, context) == actions.apply_all(chain, mode, context)
   }
 }
-
-fn reads_as(change: Str) -> List<Action> { syntax.actions_in(syntax.parse(change)) }
 
 test "no clause can be deleted from the printed text" (chain: List<Action>, mask: actions.Mask) {
   masks = each(Masks.every_mask, Masks.only(mask))
@@ -87,7 +87,7 @@ test "no clause can be deleted from the printed text" (chain: List<Action>, mask
   for start in 0..clauses.size {
     for end in start + 1..clauses.size + 1 {
       kept = clauses[..start] + clauses[end..]
-      shorter = kept.flat_map(clause => reads_as(clause))
+      shorter = kept.flat_map(clause => actions_of(clause))
       expect not have_same_effect(shorter, chain, masks)
     }
   }

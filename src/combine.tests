@@ -1,11 +1,5 @@
 import ./actions { Context, Operator }
-import ./syntax
-
-fn actions_of(change: Str) -> List<Action> { syntax.actions_in(syntax.parse(change)) }
-
-fn under(mask: Mask, change: Str) -> List<Step> {
-  actions_of(change).map(action => Step { action, mask })
-}
+import ./helpers { actions_of, under }
 
 test "a change stays as it's written if the mask makes no difference to it" {
   expect expression(under(0o077, "go-w,u+x"), 0o022) == "go-w,u+x"

@@ -1,10 +1,8 @@
-import ./syntax
+import ./helpers { actions_of, under }
 
 fn same(a: Str, b: Str, masks: Masks = :every_mask) -> Bool {
   have_same_effect(actions_of(a), actions_of(b), masks)
 }
-
-fn actions_of(change: Str) -> List<Action> { syntax.actions_in(syntax.parse(change)) }
 
 expect same("u+r,u+w", "u+rw")
 expect same("a+x,a+X", "a+x")
@@ -21,10 +19,6 @@ test "chains may agree under one mask and not under another" {
   expect same("+w", "u+w", :only(0o022))
   expect not same("+w", "u+w", :only(0o002))
   expect not same("+w", "u+w")
-}
-
-fn under(mask: Mask, change: Str) -> List<Step> {
-  actions_of(change).map(action => Step { action, mask })
 }
 
 test "each step acts under its own mask" {

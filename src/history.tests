@@ -1,21 +1,17 @@
-import ./syntax
-
-fn steps_of(change: Str) -> List<Step> {
-  syntax.actions_in(syntax.parse(change)).map(action => Step { action, mask: 0o022 })
-}
+import ./helpers { under }
 
 test "a row has the changes that reached it, in order, as often as they did" {
   var history = History(5)
-  history.record([0, 1, 2, 1], steps_of("o=g,g=u"))
-  history.record([3], steps_of("o+"))
-  history.record([2], steps_of("600"))
+  history.record([0, 1, 2, 1], under(0o022, "o=g,g=u"))
+  history.record([3], under(0o022, "o+"))
+  history.record([2], under(0o022, "600"))
   expect history.expressions(0o022) == [some("o=g,g=u"), "go=u", "600", "a+", none]
 }
 
 test "rows that the same lines reached share their links" {
   var history = History(1000)
   for _ in 0..20 {
-    history.record(List.filled_by(1000, row => Int(row)), steps_of("go-w"))
+    history.record(List.filled_by(1000, row => Int(row)), under(0o022, "go-w"))
   }
 
   expect history.links.size == 21

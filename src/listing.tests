@@ -86,9 +86,9 @@ table Layout | details: Str {
 // Each of these could be taken for some other part of a listing.
 const odd_names: List<Text> = ["a", "b:", "total 5", "644 c", "-rw-r--r--", "Jan 6 2020", "d -> e/"]
 
-data Line { kind: Kind, mode: Mode, layout: Layout, name: u8, is_after_a_total: Bool }
+data LsLine { kind: Kind, mode: Mode, layout: Layout, name: u8, is_after_a_total: Bool }
 
-test "each line of ls gives one entry, with its own kind and mode" (lines: List<Line>) {
+test "each line of ls gives one entry, with its own kind and mode" (lines: List<LsLine>) {
   var text = "", wanted = List<Entry>()
   for line in lines {
     name = odd_names[Int(line.name) % odd_names.size]
@@ -124,7 +124,7 @@ test "nor is it taken for the mode if the date is unknown, or if there are two n
 test "a line of ls with numbers in front is refused, whatever they are and whatever follows" (
   first: Mode,
   more: List<u16>,
-  line: Line,
+  line: LsLine,
   details: Text,
 ) {
   numbers = first.to_radix(8) + more.map(number => " {number}").join("") + each(" ", "  4.0K ")
@@ -308,21 +308,21 @@ test "bytes that aren't UTF-8 may be in a heading, an owner or a name, but not i
 }
 
 // These sort on both sides of a slash, and the last two are both shown as U+FFFD.
-table Step | bytes: [u8] {
-  a        | "a"
-  a_dot    | "a."
-  a_zero   | "a0"
-  e_acute  | [0xe9]
-  e_grave  | [0xe8]
+table Segment | bytes: [u8] {
+  a           | "a"
+  a_dot       | "a."
+  a_zero      | "a0"
+  e_acute     | [0xe9]
+  e_grave     | [0xe8]
 }
 
-type Steps = List<Step> where 1 <= it.size <= 3
+type Segments = List<Segment> where 1 <= it.size <= 3
 
-data Node { path: Steps, kind: Kind?, has_slash: Bool, is_under_a_heading: Bool }
+data DrawnFile { path: Segments, kind: Kind?, has_slash: Bool, is_under_a_heading: Bool }
 
-fn Node.text(self) -> List<u8> {
+fn DrawnFile.text(self) -> List<u8> {
   field = if @kind is some(kind) { "{kind.letter}rw-------" } else { "600" }
-  names = @path.map(step => copy step.bytes)
+  names = @path.map(segment => copy segment.bytes)
   end = if @has_slash { "/\n" } else { "\n" }
   if @is_under_a_heading and names.size > 1 {
     concat([names[0], ":\ntotal 0\n{field} ", names[1..].join("/"), end, "total 0\n"])
@@ -332,10 +332,10 @@ fn Node.text(self) -> List<u8> {
 }
 
 // This goes by the paths that the listing was written from, and never looks at its text.
-fn Node.wanted_kind(self, nodes: [Node]) -> Kind {
+fn DrawnFile.wanted_kind(self, files: [DrawnFile]) -> Kind {
   if @kind is some(kind) { return kind }
 
-  is_directory = @has_slash or nodes.any(other => {
+  is_directory = @has_slash or files.any(other => {
     other.path.starts_with(@path) and (other.path.size > @path.size or other.has_slash)
   })
 
@@ -343,10 +343,10 @@ fn Node.wanted_kind(self, nodes: [Node]) -> Kind {
 }
 
 test "each line of a tree, in any order, has the kind that it gives or that the tree shows" (
-  nodes: List<Node>,
+  files: List<DrawnFile>,
 ) {
-  expect parse(nodes.flat_map(node => node.text())).map(entry => entry.kind)
-    == nodes.map(node => node.wanted_kind(nodes))
+  expect parse(files.flat_map(file => file.text())).map(entry => entry.kind)
+    == files.map(file => file.wanted_kind(files))
 }
 
 test "a file isn't made a directory by another name that's only shown alike" {

@@ -47,6 +47,7 @@ test "any other line with chmod, umask or cd is refused" {
     "echo a # chmod",
     "old_umask=1",
     "abcd cd",
+    "pushd a && cd b",
     "echo «cd»",
     "\u{feff}chmod 644 a",
   )
@@ -103,6 +104,11 @@ test "find is followed in just one form" {
     `find a -type f -exec chmod 644 {} + \;`,
   )
 
+  expect read_line(line) fails Problem.form(:find)
+}
+
+test "a find is read as one to follow if it has chmod, umask or cd, even in quotes" {
+  line = each(`find a -exec ch'mod' 644 {} +`, "find a -name cd", "find a -name umask # pushd")
   expect read_line(line) fails Problem.form(:find)
 }
 

@@ -1,4 +1,4 @@
-fn actions_of(change: Str) -> List<Action> { actions_in(parse(change)) }
+import ./helpers { actions_of }
 
 fn respell(change: Str) -> Text { spell(actions_of(change)) }
 

@@ -9,6 +9,7 @@ test "collapse prints just the expression" with scenarios {
     expect run_command("collapse -x -w") == prints(["-wx"])
     expect run_command("collapse ug+w +w") == prints(["ug+w,+w"])
     expect run_command("collapse ug+w +w --umask 0022") == prints(["ug+w"])
+    expect run_command("collapse u+x go-w u+w +w u-x --umask 022") == prints(["go-w,u+w-x"])
   })
 }
 

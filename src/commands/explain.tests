@@ -76,6 +76,46 @@ test "a listing that's missing or wrong is refused" with scenarios {
     expect run_command("explain +w --listing gone") == refuses(`"gone": no such file or folder`)
     expect run_command("explain +w --listing -", input: "644 a\n644")
       == refuses("line 2 of the listing: expected a file's name after the mode")
+
+    input = "644 -rw-r--r--\n4 -rw-r--r-- 1 ann staff 837 Jan  6 16:08 key\n"
+    expect run_command("explain u+x --listing -", input: input) == refuses(
+      "line 2 of the listing: there's a number in front of the mode, as from ls -s or ls -i. Leave it out"
+    )
+  })
+}
+
+test "an odd line of ls gives its name, or else all that follows its mode" with scenarios {
+  with_tool(() => {
+    input = text_of([
+      "total 12",
+      "crw-rw---- 1 root tier 1 admins 4,  64 Jan  6 16:08 tty",
+      "-rw-rw-r-- 1 1000 help desk 12 staff 1000 2.0k 2027-01-06 16:08 2024 tax",
+      "-rw-rw-r-- 1 ann tier 1 level 2 admins 5 Jan  6 16:08 key",
+      "-rw-r--r-- 1 ann staff 837 today 5 May 6 2024 notes",
+      "-rw-rw-r-- 1 ann staff 837  1  6  2024 10k 6 May 2024 results",
+      "drwxrwsr-x 2 4096 Jan  6 16:08:49 2027 site",
+    ])
+
+    expect run_command("explain g-w go-w --listing -", input: input) == prints([
+      "Creation mask: 022 (assumed)",
+      "",
+      "g-w",
+      "  group: remove write",
+      "go-w",
+      "  group and others: remove write",
+      "",
+      "As one expression, under any mask: go-w",
+      "",
+      "Before               After            Name",
+      "0660 crw-rw----  ->  0640 crw-r-----  tty",
+      "0664 -rw-rw-r--  ->  0644 -rw-r--r--  2024 tax",
+      "0664 -rw-rw-r--  ->  0644 -rw-r--r--  1 ann tier 1 level 2 admins 5 Jan  6 16:08 key",
+      "0644 -rw-r--r--  ==  0644 -rw-r--r--  notes",
+      "0664 -rw-rw-r--  ->  0644 -rw-r--r--  1 ann staff 837  1  6  2024 10k 6 May 2024 results",
+      "2775 drwxrwsr-x  ->  2755 drwxr-sr-x  site",
+      "",
+      "5 of 6 modes would change.",
+    ])
   })
 }
 

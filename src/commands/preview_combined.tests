@@ -1,7 +1,9 @@
 // The expressions that preview adds to its table with --combined.
 
 import server/scenarios { CommandResult, run_command }
-import ./helpers { explanation_of_600, explanation_of_755, preview_of, refuses, text_of, with_tool }
+import ./helpers {
+  explanation_of_600, explanation_of_755, preview_of, prints, refuses, text_of, with_tool,
+}
 
 test "--combined ends each row that's reached with one expression" with scenarios {
   with_tool(() => {
@@ -277,6 +279,53 @@ test "after a umask line, a combined expression is still for the first mask" wit
       "",
       "4 of 4 modes would change.",
     ]))
+  })
+}
+
+test "a row for which no expression is found ends like one that wasn't reached" with scenarios {
+  with_tool(() => {
+    script = [
+      "chmod +w a",
+      "umask 027",
+      "chmod +x a b",
+      "chmod +u c",
+    ]
+    files = [
+      "-r--r--r-- a",
+      "-rw-r--r-- b",
+      "-rwx------ c",
+      "-rw-r--r-- d",
+    ]
+
+    expect preview_of(script, files, "deploy.sh --listing files --combined") == prints([
+      "Creation mask: 022 (assumed)",
+      "",
+      "Line 1: chmod +w a",
+      "  +w",
+      "    owner: add write",
+      "    (no class is named, so the creation mask holds back write for group and others)",
+      "  1 of 1 mode would change.",
+      "Line 2: umask 027",
+      "Line 3: chmod +x a b",
+      "  +x",
+      "    owner and group: add execute",
+      "    (no class is named, so the creation mask holds back write for group; read, write and execute for others)",
+      "  2 of 2 modes would change.",
+      "Line 4: chmod +u c",
+      "  +u",
+      "    owner: add the permissions that the owner now has",
+      "    group: add read and execute, as far as the owner now has that",
+      "    (no class is named, so the creation mask holds back write for group; read, write and execute for others)",
+      "  1 of 1 mode would change.",
+      "",
+      "Before               After            Name",
+      "0444 -r--r--r--  ->  0754 -rwxr-xr--  a  [+w,ug+x]",
+      "0644 -rw-r--r--  ->  0754 -rwxr-xr--  b  [ug+x]",
+      "0700 -rwx------  ->  0750 -rwxr-x---  c",
+      "0644 -rw-r--r--  ==  0644 -rw-r--r--  d",
+      "",
+      "3 of 4 modes would change.",
+    ])
   })
 }
 

@@ -164,3 +164,49 @@ test "-R and find reach a folder whose name a link has before its first arrow" w
     ])
   })
 }
+
+test "-R and find reach what's listed through a link, if a line gives its name as a directory"
+    with scenarios {
+  with_tool(() => {
+    script = [
+      `find . -name '*.pyc' -exec rm {} \;`,
+      `find . -type f -exec chmod o-r {} \; # no peeking`,
+      "chmod -R g+w .",
+    ]
+    files = [
+      "drwxr-xr-x .",
+      "lrwxrwxrwx ./current",
+      "drwxr-xr-x current/",
+      "-rw-r--r-- current/key",
+      "lrwxrwxrwx ./old -> v1",
+      "755 old",
+      "644 old/key",
+    ]
+
+    expect preview_of(script, files) == prints([
+      "Creation mask: 022 (assumed)",
+      "",
+      `Line 1: find . -name '*.pyc' -exec rm {} \;`,
+      "  skipped",
+      `Line 2: find . -type f -exec chmod o-r {} \; # no peeking`,
+      "  o-r",
+      "    others: remove read",
+      "  1 of 1 mode would change.",
+      "Line 3: chmod -R g+w .",
+      "  g+w",
+      "    group: add write",
+      "  3 of 3 modes would change.",
+      "",
+      "Before               After            Name",
+      "0755 drwxr-xr-x  ->  0775 drwxrwxr-x  .",
+      "0777 lrwxrwxrwx  ==  0777 lrwxrwxrwx  ./current  (a link's own mode never changes)",
+      "0755 drwxr-xr-x  ->  0775 drwxrwxr-x  current/",
+      "0644 -rw-r--r--  ->  0660 -rw-rw----  current/key",
+      "0777 lrwxrwxrwx  ==  0777 lrwxrwxrwx  ./old -> v1  (a link's own mode never changes)",
+      "0755 drwxr-xr-x  ==  0755 drwxr-xr-x  old",
+      "0644 -rw-r--r--  ==  0644 -rw-r--r--  old/key",
+      "",
+      "3 of 7 modes would change.",
+    ])
+  })
+}

@@ -41,6 +41,14 @@ test "preview refuses the first line that it can't follow, and says why" with sc
   })
 }
 
+test "a # that touches find's last semicolon begins no comment" with scenarios {
+  with_tool(() => {
+    script = ["chmod 600 key", `find . -type f -exec chmod 644 {} \;# all`]
+    expect preview_of(script, ["-rw-r--r-- key"])
+      == refuses(`line 2 of the script: sh treats \ specially, at \;# all`)
+  })
+}
+
 test "preview refuses pushd and popd" with scenarios {
   with_tool(() => {
     expect preview_of(["echo pushdown", "pushd site", "chmod 600 key", "popd"], two_keys)

@@ -24,3 +24,18 @@ test "translate prints nothing if any mode is wrong" with scenarios {
     expect run_command("translate").exit_code == 2
   })
 }
+
+test "translate takes a mark after a listing, and refuses a change" with scenarios {
+  with_tool(() => {
+    expect run_command("translate 4644 drwxrwx--T+ -rw-r--r-- a=rx,u+w,g+s") == prints([
+      "4644  rwSr--r--  u=rws,g=r,o=r",
+      "1770  rwxrwx--T  u=rwx,g=rwx,o=t",
+      "0644  rw-r--r--  u=rw,g=r,o=r",
+      "2755  rwxr-sr-x  u=rwx,g=rxs,o=rx",
+    ])
+
+    expect run_command("translate 644 go-w") == refuses(
+      `"go-w" is a change, whose result depends on the file's mode or the creation mask. Try explain`
+    )
+  })
+}
