@@ -1,33 +1,9 @@
 // Reads a text listing of files: the output of `ls -l`, or lines with just a mode and a name.
 
+import ./ls/details
+import ./ls/words { next_word, starts_with_digit }
+import ./mode_field { Kind, ModeField }
 import ./modes { Mode }
-
-// The letter is the one that `ls -l` puts in front of a mode.
-pub table Kind     | letter: Str {
-  file             | "-"
-  directory        | "d"
-  link             | "l"
-  block_device     | "b"
-  character_device | "c"
-  pipe             | "p"
-  socket           | "s"
-}
-
-// A mode as a listing gives it. The octal form and the nine letters alone don't say the kind.
-pub data ModeField { kind: Kind?, mode: Mode }
-
-// Reads 0755, rwxr-xr-x or drwxr-xr-x. The last may end with one of the marks that `ls` adds for an
-// access list, a security context or extended attributes.
-pub fn read_mode_field(text: Str) -> ModeField? {
-  if (modes.from_octal(text) else modes.from_listing(text)) is some(mode) {
-    return ModeField { kind: none, mode }
-  }
-
-  kind = try Kind.all.first_where(kind => text.starts_with(kind.letter))
-  rest = text.trim_prefix(kind.letter)
-  letters = rest.strip_suffix("+") else rest.strip_suffix(".") else rest.strip_suffix("@") else rest
-  ModeField { kind, mode: try modes.from_listing(letters) }
-}
 
 pub data Entry { name: Text, kind: Kind, mode: Mode }
 
@@ -172,7 +148,7 @@ fn read_file(line: [u8], folder: [u8]) -> Listed {
 
   // The line's own kind and mode don't depend on finding the date, so any layout is taken.
   if field.kind is some(kind) {
-    name = after_details(rest, kind) else rest.trim_start()
+    name = details.name_in(rest, kind) else rest.trim_start()
     arrow_size = if kind is :link and name.find_bytes(" -> ") is some(at) {
       name.size - at
     } else {
@@ -187,7 +163,7 @@ fn read_file(line: [u8], folder: [u8]) -> Listed {
   Listed { name: concat([folder, rest.trim()]), kind: none, mode: field.mode }
 }
 
-fn mode_field_in(word: [u8]) -> ModeField? { read_mode_field(try word.utf8()) }
+fn mode_field_in(word: [u8]) -> ModeField? { mode_field.read(try word.utf8()) }
 
 fn without_byte_order_marks(text: [u8]) -> [u8] {
   var rest = text
@@ -196,145 +172,3 @@ fn without_byte_order_marks(text: [u8]) -> [u8] {
 }
 
 fn is_blank(bytes: [u8]) -> Bool { bytes.utf8() is some(text) and text.is_blank() }
-
-const blanks = ascii_set(" \t")
-
-// Returns the first word, and all that follows the one blank after it.
-fn next_word(text: [u8]) -> ([u8], [u8]) {
-  trimmed = text.trim_start()
-  end = trimmed.find_in(blanks) else return (trimmed, "")
-  (trimmed[..end], trimmed[end + 1..])
-}
-
-fn starts_with_digit(word: [u8]) -> Bool { word.get(0) is some(byte) and byte.is_digit() }
-
-// Skips what `ls -l` has between the mode and the name: a count of links, the owners, a size and a
-// date. Returns none if that isn't there.
-fn after_details(details: [u8], kind: Kind) -> [u8]? {
-  (links, after_links) = next_word(details)
-  if links.parse_digits(10) is none { return none }
-
-  var rest = after_links, skipped = 0
-  while not rest.is_empty() {
-    (size, after_size) = next_word(rest)
-    if starts_with_digit(size) {
-      if after_date(after_size) is some(name) and not name.is_empty() { return name }
-
-      // Past the owner and the group, the size is the last number in a row. So unless this number
-      // is in the owners, the date is an unknown one, and any later one is a part of the name.
-      if skipped >= 2 and not is_size(next_word(after_size).0) {
-        return after_numbered_owners(after_links, kind)
-      }
-    }
-
-    rest = after_size
-    skipped += 1
-  }
-
-  none
-}
-
-// Skips owners such as "ann tier 1 admins" or "0 0 0", a size and a date. Their number may really
-// be a size, as in "837 janv. 6 2024". So this doesn't search, but takes each part only in its
-// place.
-fn after_numbered_owners(text: [u8], kind: Kind) -> [u8]? {
-  (owner, after_owner) = next_word(text)
-  (group, after_group) = next_word(after_owner)
-  (number, after_number) = next_word(after_plain_words(after_group))
-  if number.parse_digits(10) is none { return none }
-
-  rest = if starts_with_digit(group) { after_number } else { after_plain_words(after_number) }
-  if after_size_and_date(rest, kind) is some(name) { return name }
-
-  // `ls --author` repeats the owner, which may be a number.
-  (author, after_author) = next_word(rest)
-  if author == owner { after_size_and_date(after_author, kind) } else { none }
-}
-
-// Skips to the first word that begins with a digit.
-fn after_plain_words(text: [u8]) -> [u8] {
-  var rest = text
-  while not rest.is_empty() and not starts_with_digit(rest.trim_start()) {
-    rest = next_word(rest).1
-  }
-
-  rest
-}
-
-fn after_size_and_date(text: [u8], kind: Kind) -> [u8]? {
-  (first, after_first) = next_word(text)
-  has_two_numbers = kind is :block_device | :character_device and first.ends_with(",")
-  (size, rest) = next_word(if has_two_numbers { after_first } else { text })
-
-  // `ls --si` writes a small k.
-  if not is_size(size.strip_suffix("k") else size) { return none }
-
-  name = try after_date(rest)
-  if name.is_empty() { none } else { name }
-}
-
-const size_endings = ascii_set("BKMGT,")
-
-// As in 837 and 1.2M, or either half of a device's "1, 3".
-fn is_size(word: [u8]) -> Bool {
-  starts_with_digit(word) and word.trim_chars(size_endings).to_float() is not none
-}
-
-const months: List<Text> = [
-  "Jan", "Feb", "Mar", "Apr", "May", "Jun", "Jul", "Aug", "Sep", "Oct", "Nov", "Dec",
-]
-
-// Skips a date and the blank after it.
-fn after_date(text: [u8]) -> [u8]? { after_english_date(text) else after_iso_date(text) }
-
-// Skips "Jan 6 05:58", "6 Jan 2024" or "Jan 6 05:58:49 2027".
-fn after_english_date(text: [u8]) -> [u8]? {
-  (first, after_first) = next_word(text)
-  (second, after_second) = next_word(after_first)
-  if not (is_day(second) and is_month(first) or is_day(first) and is_month(second)) { return none }
-
-  (third, rest) = next_word(after_second)
-  if has_shape(third, "9999") or has_shape(third, "99:99") { return rest }
-  if not has_seconds(third) { return none }
-
-  (year, after_year) = next_word(rest)
-  if has_shape(year, "9999") { after_year } else { rest }
-}
-
-// Skips "2027-01-06 05:58", which may go on with seconds and a zone. Or skips "01-06 05:58" or
-// "2024-01-06 ", which `ls --time-style=iso` pads to the same width.
-fn after_iso_date(text: [u8]) -> [u8]? {
-  (date, after_day) = next_word(text)
-  has_year = has_shape(date, "9999-99-99")
-  if has_year and after_day.strip_prefix(" ") is some(name) { return name }
-  if not has_year and not has_shape(date, "99-99") { return none }
-
-  (time, rest) = next_word(after_day)
-  if has_shape(time, "99:99") { return rest }
-  if not has_seconds(time) { return none }
-
-  (zone, after_zone) = next_word(rest)
-  if has_shape(zone, "+9999") or has_shape(zone, "-9999") { after_zone } else { rest }
-}
-
-fn is_month(word: [u8]) -> Bool { months.any(month => month == word) }
-
-// Some languages put a period after the day.
-fn is_day(word: [u8]) -> Bool {
-  starts_with_digit(word) and (word.strip_suffix(".") else word).size <= 2
-}
-
-// Whether `word` is a time such as 05:58:49 or 05:58:49.123.
-fn has_seconds(word: [u8]) -> Bool { has_shape(word.cut('.').0, "99:99:99") }
-
-// In `shape`, a 9 stands for any digit.
-fn has_shape(word: [u8], shape: Str) -> Bool {
-  if word.size != shape.size { return false }
-
-  for at, wanted in shape.bytes {
-    fits = if wanted == '9' { word[at].is_digit() } else { word[at] == wanted }
-    if not fits { return false }
-  }
-
-  true
-}

@@ -2,7 +2,7 @@
 
 import ./effects
 import ./grammar
-import ./listing
+import ./mode_field
 import ./modes { Mode }
 import ./syntax
 
@@ -29,7 +29,7 @@ fn read_mode(text: Str) -> Mode {
   }
 
   // Anything but a listing is taken just if it's a change that leaves all files with the same mode.
-  claim if listing.read_mode_field(text) is none {
+  claim if mode_field.read(text) is none {
     if grammar.meaning(text) is some(chain) {
       if succeeds {
         effects.always_leaves(chain, result)
@@ -42,7 +42,7 @@ fn read_mode(text: Str) -> Mode {
   }
 
   // The listing form comes first, since -rw-r--r-- is a valid change too.
-  if listing.read_mode_field(text) is some(field) { return field.mode }
+  if mode_field.read(text) is some(field) { return field.mode }
 
   clauses = syntax.parse(text) catch _ { fail NotAMode { text, reason: :unreadable } }
   effects.fixed_mode(syntax.actions_in(clauses)) else fail NotAMode { text, reason: :relative }

@@ -1,6 +1,7 @@
 // Arranges a listing's rows by their paths, and finds those that a target reaches.
 
-import ./listing { Entry, Kind, Listing }
+import ./listing { Entry, Listing }
+import ./mode_field { Kind }
 import ./script { Operand, Scope }
 import ./targets { Part, Pieces, Target }
 
