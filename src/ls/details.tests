@@ -1,5 +1,19 @@
 import ../listing { Picks, names_in, odd_name }
 
+fn found_in(details: Str) -> Text? { name_in(details, :file).map(name => name.utf8_lossy()) }
+
+test "each of the five layouts is taken" {
+  owners_and_size = each(
+    "837",
+    "ann 837",
+    "ann domain users 0 837",
+    "ann tier 1 admins 2.0k",
+    "1000 tier 1 admins 1000 2.0k",
+  )
+
+  expect found_in("1 {owners_and_size} Jan  6 05:58 notes") == "notes"
+}
+
 test "the name is found in each layout of ls -l" {
   expect names_in([
     "total 4.0K",
