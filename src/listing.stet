@@ -1,11 +1,9 @@
 // Reads a text listing of files: the output of `ls -l`, or lines with just a mode and a name.
 
+import ./entry { Entry }
 import ./ls/details
 import ./ls/words { next_word, starts_with_digit }
-import ./mode_field { Kind, ModeField }
-import ./modes { Mode }
-
-pub data Entry { name: Text, kind: Kind, mode: Mode }
+import ./mode_field { ModeField }
 
 pub data BadLine { number: Int, problem: Problem }
 
@@ -19,79 +17,15 @@ pub BadLine is Shown {
   fn text(self) -> LogLine { "line {@number} of the listing: {@problem.message}" }
 }
 
-// What a line says of its file. The name has any heading's folder in front. It's kept as bytes,
-// since different names that aren't UTF-8 can be shown as the same text. Its last `arrow_size`
-// bytes say where a link leads.
-data Listed { name: List<u8>, kind: Kind?, mode: Mode, arrow_size: Size = 0 }
-
-pub fn parse(text: [u8]) -> List<Entry> { entries_of(read_files(text)) }
-
-// Each entry has a path, which is its name as bytes, without a link's ` -> target`. Its given kind
-// is the one that its own line says, if any.
-pub data Listing { entries: List<Entry>, paths: List<List<u8>>, given_kinds: List<Kind?> }
-
-pub fn parse_with_paths(text: [u8]) -> Listing {
-  files = read_files(text)
-  paths = files.map(file => copy file.name[..file.name.size - file.arrow_size])
-  Listing { entries: entries_of(files), paths, given_kinds: files.map(file => file.kind) }
+pub fn parse(text: [u8]) -> List<Entry> {
+  var entries = read_lines(text)
+  entry.settle_kinds(edit entries)
+  entries
 }
 
-// Whether `name` is that of something in `folder`, any number of levels down.
-spec fn is_under(name: [u8], folder: [u8]) -> Bool { name.starts_with(folder + "/") }
-
-// Settles each file's kind.
-fn entries_of(files: [Listed]) -> List<Entry> {
-  claim result.size == files.size
-  claim every at, file in files {
-    result[at].mode == file.mode and result[at].name == file.name.utf8_lossy()
-  }
-
-  // A line that says its kind is never taken for another kind.
-  claim every at, file in files {
-    if file.kind is some(kind) { result[at].kind == kind }
-  }
-
-  // Any other is a directory if the listing shows that it's one, and otherwise a regular file.
-  claim every at, file in files {
-    if file.kind is none {
-      has_contents = any other in files { is_under(other.name, file.name) }
-      result[at].kind == if has_contents or file.name.ends_with("/") { :directory } else { :file }
-    }
-  }
-
-  // Sorting is the slow part, and a listing from `ls` doesn't need it.
-  var names = List<[u8]>()
-  if files.any(file => file.kind is none) { names = files.map(file => file.name[..]) }
-  names.sort()
-
-  files.map(file => {
-    kind = file.kind else kind_by_name(file.name, names)
-    Entry { name: file.name.utf8_lossy(), kind, mode: file.mode }
-  })
-}
-
-fn kind_by_name(name: [u8], sorted_names: [[u8]]) -> Kind {
-  proved require sorted_names.is_sorted()
-
-  if name.ends_with("/") or any_starts_with(sorted_names, concat([name, "/"])) {
-    :directory
-  } else {
-    :file
-  }
-}
-
-// If any name starts with `prefix`, so does the first that doesn't sort before it.
-fn any_starts_with(names: [[u8]], prefix: [u8]) -> Bool {
-  proved require names.is_sorted()
-  claim result == any name in names { name.starts_with(prefix) }
-
-  at = names.partition_point(name => name < prefix)
-  names.get(at) is some(first) and first.starts_with(prefix)
-}
-
-fn read_files(text: [u8]) -> List<Listed> {
+fn read_lines(text: [u8]) -> List<Entry> {
   lines = without_byte_order_marks(text).lines()
-  var files = List<Listed>(), folder = List<u8>()
+  var entries = List<Entry>(), folder = List<u8>()
   for at, line in lines {
     if is_blank(line) or heading_at(lines, at) is not none { continue }
 
@@ -106,10 +40,12 @@ fn read_files(text: [u8]) -> List<Listed> {
       continue
     }
 
-    files.push(read_file(line, folder) catch problem { fail BadLine { number: at + 1, problem } })
+    entries.push(read_entry(line, folder) catch problem {
+      fail BadLine { number: at + 1, problem }
+    })
   }
 
-  files
+  entries
 }
 
 // `ls -lR` puts a heading and a total above the files of each folder. Returns the folder's name.
@@ -139,7 +75,7 @@ fn has_number_before_mode(line: [u8]) -> Bool {
   starts_like_ls(rest) and not is_blank(next_word(rest).1)
 }
 
-fn read_file(line: [u8], folder: [u8]) -> Listed {
+fn read_entry(line: [u8], folder: [u8]) -> Entry {
   if has_number_before_mode(line) { fail Problem.number_first }
 
   (first, rest) = next_word(line)
@@ -149,18 +85,19 @@ fn read_file(line: [u8], folder: [u8]) -> Listed {
   // The line's own kind and mode don't depend on finding the date, so any layout is taken.
   if field.kind is some(kind) {
     name = details.name_in(rest, kind) else rest.trim_start()
-    arrow_size = if kind is :link and name.find_bytes(" -> ") is some(at) {
-      name.size - at
-    } else {
-      0
+    arrow = if kind is :link { name.find_bytes(" -> ") } else { none }
+    return Entry {
+      name: concat([folder, name]),
+      link_path: arrow.map(at => concat([folder, name[..at]])),
+      kind,
+      is_kind_given: true,
+      mode: field.mode,
     }
-
-    return Listed { name: concat([folder, name]), kind, mode: field.mode, arrow_size }
   }
 
   // `ls` always gives the kind, so the rest is just a name. A stray blank after its slash can't be
-  // seen, and mustn't decide the kind.
-  Listed { name: concat([folder, rest.trim()]), kind: none, mode: field.mode }
+  // seen, and mustn't decide the kind. That's only settled once all of the names are known.
+  Entry { name: concat([folder, rest.trim()]), kind: :file, is_kind_given: false, mode: field.mode }
 }
 
 fn mode_field_in(word: [u8]) -> ModeField? { mode_field.read(try word.utf8()) }

@@ -1,11 +1,21 @@
-pub fn names_in(lines: [Str]) -> List<Text> { parse(lines.join("\n")).map(entry => entry.name) }
+import ./mode_field { Kind }
+import ./modes { Mode }
+
+// Each entry's name, kind and mode.
+fn rows_in(text: [u8]) -> List<(Text, Kind, Mode)> {
+  parse(text).map(entry => (entry.shown_name(), entry.kind, entry.mode))
+}
+
+pub fn names_in(lines: [Str]) -> List<Text> {
+  parse(lines.join("\n")).map(entry => entry.shown_name())
+}
 
 test "a line may have just a mode and a name, with a slash for a directory" {
-  expect parse("\u{feff}644 a b\r\n\n 2755\tsite/\nrwx------  c/\nprw-r--r-- 12 monkeys") == [
-    Entry { name: "a b", kind: :file, mode: 0o644 },
-    Entry { name: "site/", kind: :directory, mode: 0o2755 },
-    Entry { name: "c/", kind: :directory, mode: 0o700 },
-    Entry { name: "12 monkeys", kind: :pipe, mode: 0o644 },
+  expect rows_in("\u{feff}644 a b\r\n\n 2755\tsite/\nrwx------  c/\nprw-r--r-- 12 monkeys") == [
+    ("a b", :file, 0o644),
+    ("site/", :directory, 0o2755),
+    ("c/", :directory, 0o700),
+    ("12 monkeys", :pipe, 0o644),
   ]
   expect parse("") == []
 }
@@ -32,10 +42,7 @@ test "a total in another language is refused" {
 }
 
 test "a count of blocks with no mode after it, or a year with no total below it, is read as a mode" {
-  expect parse("4 notes\n2024 photos:") == [
-    Entry { name: "notes", kind: :file, mode: 0o4 },
-    Entry { name: "photos:", kind: :file, mode: 0o2024 },
-  ]
+  expect rows_in("4 notes\n2024 photos:") == [("notes", :file, 0o4), ("photos:", :file, 0o2024)]
 }
 
 test "whatever follows a mode, the mode is read and the name is the end of the line" (rest: Text) {
@@ -58,15 +65,15 @@ const odd_names: List<Text> = ["a", "b:", "total 5", "644 c", "-rw-r--r--", "Jan
 data LsLine { kind: Kind, mode: Mode, layout: Layout, name: u8, is_after_a_total: Bool }
 
 test "each line of ls gives one entry, with its own kind and mode" (lines: List<LsLine>) {
-  var text = "", wanted = List<Entry>()
+  var text = "", wanted = List<(Text, Kind, Mode)>()
   for line in lines {
     name = odd_names[Int(line.name) % odd_names.size]
     if line.is_after_a_total { text.add("total 8\n") }
     text.add("{line.kind.letter}{modes.to_listing(line.mode)} {line.layout.details}{name}\n")
-    wanted.push(Entry { name, kind: line.kind, mode: line.mode })
+    wanted.push((name, line.kind, line.mode))
   }
 
-  expect parse(text) == wanted
+  expect rows_in(text) == wanted
 }
 
 test "a file whose name ends with a colon isn't a heading, even just above a total" {
@@ -76,7 +83,7 @@ test "a file whose name ends with a colon isn't a heading, even just above a tot
 test "a count of blocks or an inode in front of a line of ls isn't taken for its mode" {
   line = "{each("4", "8", "1234")} drwxr-xr-x 2 ann ann 4096 Jan  6 06:35 a"
   expect parse(line) fails BadLine { number: 1, problem: :number_first }
-  expect parse("644 -rw-r--r--") == [Entry { name: "-rw-r--r--", kind: :file, mode: 0o644 }]
+  expect rows_in("644 -rw-r--r--") == [("-rw-r--r--", :file, 0o644)]
 }
 
 test "nor is it taken for the mode if the date is unknown, or if there are two numbers" {
@@ -103,7 +110,7 @@ test "a line of ls with numbers in front is refused, whatever they are and whate
 }
 
 test "a blank after a directory's slash doesn't make it a regular file" {
-  expect parse("600 site/ \n") == [Entry { name: "site/", kind: :directory, mode: 0o600 }]
+  expect rows_in("600 site/ \n") == [("site/", :directory, 0o600)]
 }
 
 table Gap | text: Str {
@@ -176,14 +183,14 @@ test "each file is in the folder of its own heading, or in none" (blocks: List<B
     }
   }
 
-  expect parse(text).map(entry => entry.name) == wanted
+  expect parse(text).map(entry => entry.shown_name()) == wanted
 }
 
 test "bytes that aren't UTF-8 may be in a heading, an owner or a name, but not in a mode" {
   odd = [u8(0xe9)]
   text =
     concat([odd, ":\ntotal 0\n-rw-r--r-- 1 ", odd, " ann 0 Jan  6 05:58 a", odd, "\n644 ", odd])
-  expect parse(text).map(entry => entry.name) == ["\u{fffd}/a\u{fffd}", "\u{fffd}/\u{fffd}"]
+  expect parse(text).map(entry => entry.shown_name()) == ["\u{fffd}/a\u{fffd}", "\u{fffd}/\u{fffd}"]
   expect parse(concat(["644", odd, " a"])) fails BadLine { number: 1, problem: :no_mode }
 }
 
@@ -236,13 +243,13 @@ test "a file isn't made a directory by another name that's only shown alike" {
 }
 
 test "a heading with no files below it doesn't make a directory" {
-  expect parse("600 a\na:\ntotal 0") == [Entry { name: "a", kind: :file, mode: 0o600 }]
+  expect rows_in("600 a\na:\ntotal 0") == [("a", :file, 0o600)]
 }
 
 test "a link's path ends before its own first arrow, and no other path is cut" {
   text =
     "lrwxrwxrwx a -> b -> c\n-rw------- d -> e\n644 f -> g\nh -> i:\ntotal 0\nlrwxrwxrwx j -> k"
-  expect parse_with_paths(text).entries == parse(text)
-  expect parse_with_paths(text).paths.map(path => path.utf8_lossy())
+  expect parse(text).map(entry => entry.path().utf8_lossy())
     == ["a", "d -> e", "f -> g", "h -> i/j"]
+  expect names_in([text]) == ["a -> b -> c", "d -> e", "f -> g", "h -> i/j -> k"]
 }

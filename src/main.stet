@@ -5,8 +5,9 @@ import io
 import ./actions { Action, Mask }
 import ./collapse
 import ./effects { Masks }
+import ./entry { Entry }
 import ./grammar
-import ./listing { Entry }
+import ./listing
 import ./modes
 import ./preview
 import ./report
@@ -100,8 +101,8 @@ fn preview_script(script: cli.FileOrDash, options: PreviewOptions) -> Answer {
   if script.path() is none and options.listing.path() is none { fail OneInput {} }
 
   script_text = read_input(script)
-  listed = listing.parse_with_paths(read_input(options.listing))
-  shown = preview.preview(script_text, listed, masks_for(options.umask), options.combined)
+  entries = read_listing(options.listing)
+  shown = preview.preview(script_text, entries, masks_for(options.umask), options.combined)
   Answer { text: shown.text, exit_code: if shown.has_unlisted_target { 1 } else { 0 } }
 }
 

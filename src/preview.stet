@@ -6,9 +6,9 @@ import printf
 import ./actions { Action, Context, Mask, Step }
 import ./collapse
 import ./effects { Masks }
+import ./entry { Entry }
 import ./grammar
 import ./history { History }
-import ./listing { Entry, Listing }
 import ./modes { Mode }
 import ./report
 import ./script { Chmod, Command, Unfinished }
@@ -34,11 +34,11 @@ data Run {
   has_unlisted_target: Bool = false,
 }
 
-pub fn preview(script_text: [u8], listed: Listing, masks: Masks, is_combined: Bool) -> Preview {
+pub fn preview(script_text: [u8], listed: [Entry], masks: Masks, is_combined: Bool) -> Preview {
   // The report ends with a table in which a row that no target reached has kept its mode.
   claim if succeeds {
     last report.mode_table(entries, finals, _) returned shown_table
-      and entries == listed.entries
+      and entries == listed
       and finals.size == entries.size
       and result.text.bytes.ends_with(shown_table)
       and every row, entry in entries {
@@ -72,26 +72,26 @@ pub fn preview(script_text: [u8], listed: Listing, masks: Masks, is_combined: Bo
       and expressions == found
   }
 
-  files = Tree(listed)
+  tree = Tree(listed)
   var run = Run {
-    modes: listed.entries.map(entry => entry.mode),
-    history: if is_combined { History(listed.entries.size) } else { none },
+    modes: listed.map(entry => entry.mode),
+    history: if is_combined { History(listed.size) } else { none },
     mask: report.mask_in(masks),
-    folder: tree.start(),
+    folder: Place.start(),
   }
 
   var text = report.mask_line(masks) + "\n"
 
   // As in sh, a carriage return doesn't end a line.
   for at, line in script_text.split('\n').list() {
-    invariant every row, entry in listed.entries {
+    invariant every row, entry in listed {
       run.modes[row] == entry.mode or any Tree.reach(_, _, _, _) returned rows { rows.has(row) }
     }
 
     invariant (run.history is not none) == is_combined
-    invariant if run.history is some(kept) { leads_to(kept.rows(), listed.entries, run.modes) }
+    invariant if run.history is some(kept) { leads_to(kept.rows(), listed, run.modes) }
 
-    notes = run.take_line(line, files, listed.entries) catch problem {
+    notes = run.take_line(line, tree) catch problem {
       fail Refusal { number: at + 1, reason: "{problem}" }
     }
 
@@ -101,12 +101,12 @@ pub fn preview(script_text: [u8], listed: Listing, masks: Masks, is_combined: Bo
   }
 
   expressions = run.history.map(kept => kept.expressions(report.mask_in(masks))) else []
-  text.add("\n" + report.mode_table(listed.entries, run.modes, expressions))
+  text.add("\n" + report.mode_table(listed, run.modes, expressions))
   Preview { text, has_unlisted_target: run.has_unlisted_target }
 }
 
 // Returns what the report has under the line, or none if it leaves the line out.
-fn Run.take_line(edit self, line: [u8], files: Tree, entries: [Entry]) -> Text? {
+fn Run.take_line(edit self, line: [u8], tree: Tree) -> Text? {
   match script.read_line(line) {
     :ignored => none
     :skipped => {
@@ -115,24 +115,24 @@ fn Run.take_line(edit self, line: [u8], files: Tree, entries: [Entry]) -> Text? 
     }
     :followed(command) => {
       @unfinished.check(command)
-      @follow(command, files, entries)
+      @follow(command, tree)
     }
   }
 }
 
-fn Run.follow(edit self, command: Command, files: Tree, entries: [Entry]) -> Text {
+fn Run.follow(edit self, command: Command, tree: Tree) -> Text {
   match command {
-    :chmod(chmod) => return @change(chmod, files, entries)
+    :chmod(chmod) => return @change(chmod, tree)
     :umask(mask) => @mask = mask
-    :cd(target) => @folder = files.enter(@folder, target)
+    :cd(target) => @folder = tree.enter(@folder, target)
   }
 
   ""
 }
 
-fn Run.change(edit self, chmod: Chmod, files: Tree, entries: [Entry]) -> Text {
-  require @modes.size == entries.size
-  claim @modes.size == entries.size and @mask == old @mask and @folder == old @folder
+fn Run.change(edit self, chmod: Chmod, tree: Tree) -> Text {
+  require @modes.size == tree.entries.size
+  claim @modes.size == tree.entries.size and @mask == old @mask and @folder == old @folder
 
   // Each target is looked for once, from the current folder.
   claim before Tree.reach(_, folder, operand, scope) {
@@ -145,7 +145,7 @@ fn Run.change(edit self, chmod: Chmod, files: Tree, entries: [Entry]) -> Text {
 
   // A row is changed once for each time that it's reached, under the mask that's in force.
   claim if succeeds {
-    every row, entry in entries {
+    every row, entry in tree.entries {
       times = Tree.reach.calls.flat_map(call => call.result else []).count(each => each == row)
       context = Context { is_directory: entry.kind is :directory, mask: @mask }
       @modes[row] == repeated(syntax.chain_of(chmod.clauses), times, (old @modes)[row], context)
@@ -163,11 +163,13 @@ fn Run.change(edit self, chmod: Chmod, files: Tree, entries: [Entry]) -> Text {
   }
 
   claim if succeeds and old @history is some(earlier) and @history is some(kept) {
-    if leads_to(earlier.rows(), entries, old @modes) { leads_to(kept.rows(), entries, @modes) }
+    if leads_to(earlier.rows(), tree.entries, old @modes) {
+      leads_to(kept.rows(), tree.entries, @modes)
+    }
   }
 
   // So a row that isn't reached keeps its mode.
-  claim every row in 0..entries.size {
+  claim every row in 0..tree.entries.size {
     @modes[row] == (old @modes)[row] or any Tree.reach(_, _, _, _) returned rows { rows.has(row) }
   }
 
@@ -176,7 +178,7 @@ fn Run.change(edit self, chmod: Chmod, files: Tree, entries: [Entry]) -> Text {
   for operand in chmod.operands {
     invariant all_rows == Tree.reach.calls.flat_map(call => call.result else [])
 
-    reached = files.reach(@folder, operand, chmod.scope)
+    reached = tree.reach(@folder, operand, chmod.scope)
     if reached.is_empty() {
       notes.add("  nothing listed for {shown(operand.target.text)}\n")
       @has_unlisted_target = true
@@ -190,11 +192,11 @@ fn Run.change(edit self, chmod: Chmod, files: Tree, entries: [Entry]) -> Text {
       .map(action => Step { action, mask: @mask }))
   }
 
-  count = change_rows(edit @modes, all_rows, entries, chmod.clauses, @mask)
+  count = change_rows(edit @modes, all_rows, tree.entries, chmod.clauses, @mask)
   proof if old @history is some(earlier)
       and @history is some(kept)
-      and leads_to(earlier.rows(), entries, old @modes) {
-    prove every row, entry in entries {
+      and leads_to(earlier.rows(), tree.entries, old @modes) {
+    prove every row, entry in tree.entries {
       @modes[row]
         == actions.outcome_of_steps(kept.rows()[row], entry.mode, entry.kind is :directory)
     } by {

@@ -35,8 +35,7 @@ fn first_to_refuse(samples: [Sample]) -> Int? {
 
 fn refused_line(samples: [Sample]) -> Int? {
   text = samples.map(sample => sample.line).join("\n")
-  listed = listing.parse_with_paths("")
-  _ = preview(text, listed, :every_mask, false) catch refusal { return refusal.number }
+  _ = preview(text, [], :every_mask, false) catch refusal { return refusal.number }
   none
 }
 

@@ -4,8 +4,8 @@ import printf
 import ./actions { Action, Context, Mask }
 import ./collapse
 import ./effects { Masks }
+import ./entry { Entry }
 import ./explain
-import ./listing { Entry }
 import ./modes { Mode }
 import ./syntax { Clause }
 
@@ -47,8 +47,8 @@ pub fn report(clauses: [Clause], masks: Masks, entries: List<Entry>?) -> Text {
     and modes.octal_mode(result.bytes[15..18]) == stated_mask
 
   // The table is that of the clauses as they were given, under the mask on the first line.
-  claim if entries is some(files) {
-    result.bytes.ends_with(table_of(files, syntax.chain_of(clauses), stated_mask))
+  claim if entries is some(listed) {
+    result.bytes.ends_with(table_of(listed, syntax.chain_of(clauses), stated_mask))
   }
 
   mask = mask_in(masks)
@@ -59,7 +59,7 @@ pub fn report(clauses: [Clause], masks: Masks, entries: List<Entry>?) -> Text {
   if clauses.size > 1 { text.add("\n" + collapsed_line(collapsed, masks)) }
 
   // The collapsed chain has the same effect, and is far quicker if the chain is long.
-  if entries is some(files) { text.add("\n" + before_and_after(files, collapsed, mask)) }
+  if entries is some(listed) { text.add("\n" + before_and_after(listed, collapsed, mask)) }
   text
 }
 
@@ -150,7 +150,7 @@ fn row(entry: Entry, after: Mode) -> Text {
   claim result.bytes.find('\n') == result.size - 1
 
   arrow = if after == entry.mode { "==" } else { "->" }
-  name = printf.replace_control_chars(entry.name)
+  name = printf.replace_control_chars(entry.shown_name())
   remark = if entry.kind is :link { "  (a link's own mode never changes)" } else { "" }
   "{both_forms(entry, entry.mode)}  {arrow}  {both_forms(entry, after)}  {name}{remark}\n"
 }

@@ -1,13 +1,14 @@
 // Arranges a listing's rows by their paths, and finds those that a target reaches.
 
-import ./listing { Entry, Listing }
+import ./entry { Entry }
 import ./mode_field { Kind }
 import ./script { Operand, Scope }
 import ./targets { Part, Pieces, Target }
 
-// There's a node for each listed path, and for each folder on the way to one. Absolute paths hang
-// from `root_node` and relative ones from `start_node`, and the two never meet.
-pub type Tree { entries: [Entry], given_kinds: [Kind?], nodes: List<Node> }
+// A row is a position in `entries`. There's a node for each listed path, and for each folder on the
+// way to one. Absolute paths hang from `root_node` and relative ones from `start_node`, and the two
+// never meet.
+pub type Tree { pub readonly entries: [Entry], nodes: List<Node> }
 
 type Node {
   parent: Int?,  // This is none for the highest folder that a relative path leads up to.
@@ -43,16 +44,16 @@ pub Problem is Shown {
 }
 
 // The folder that a script starts in.
-pub fn start() -> Place { Place { node: start_node } }
+pub fn Place.start() -> Place { Place { node: start_node } }
 
-pub fn Tree.new(listed: Listing) -> Tree {
+pub fn Tree.new(entries: [Entry]) -> Tree {
   var tree = Tree {
-    entries: listed.entries,
-    given_kinds: listed.given_kinds,
+    entries,
     nodes: [Node { parent: root_node, is_folder: true }, Node { parent: none, is_folder: true }],
   }
 
-  for row, path in listed.paths {
+  for row, entry in entries {
+    path = entry.path()
     var at = if path.starts_with("/") { root_node } else { start_node }
     for name in path.split('/') {
       tree.nodes[at].is_folder = true
@@ -64,8 +65,8 @@ pub fn Tree.new(listed: Listing) -> Tree {
 
     edit node = tree.nodes[at]
     node.rows.push(row)
-    if listed.entries[row].kind is :directory { node.is_folder = true }
-    if listed.entries[row].kind is :link { node.link_row = row }
+    if entry.kind is :directory { node.is_folder = true }
+    if entry.kind is :link { node.link_row = row }
   }
 
   tree
@@ -140,11 +141,15 @@ fn Tree.add_rows_under(self, place: Place, scope: Scope, edit rows: List<Int>) {
     node = @nodes[at]
     has_link = node.link_row is not none
     for row in node.rows {
-      if has_link and @given_kinds[row] is none | some(:link) { continue }
-      if keeps(scope, @entries[row].kind) { rows.push(row) }
+      entry = @entries[row]
+      if has_link and entry.given_kind() is none | some(:link) { continue }
+      if keeps(scope, entry.kind) { rows.push(row) }
     }
 
-    if has_link and not node.rows.any(row => @given_kinds[row] is some(:directory)) { continue }
+    if has_link and not node.rows.any(row => @entries[row].given_kind() is some(:directory)) {
+      continue
+    }
+
     for _, child in node.children { waiting.push(child) }
   }
 }
@@ -195,7 +200,7 @@ fn Tree.walk(self, from: Place, parts: [Part], is_matched: Bool) -> List<Place> 
 fn Tree.refuse_links(self, places: [Place]) {
   for place in places {
     if place.is_in_tree() and @nodes[place.node].link_row is some(row) {
-      fail Problem.link(@entries[row].name)
+      fail Problem.link(@entries[row].shown_name())
     }
   }
 }

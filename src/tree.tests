@@ -1,10 +1,11 @@
+import ./listing
 import ./shell
 
 // The names of the rows that the last line reaches, after any lines of cd. They're sorted.
 fn reached(files: [Str], lines: Str) -> List<Text> {
-  listed = listing.parse_with_paths(files.join("\n"))
-  tree = Tree(listed)
-  var folder = start(), rows = List<Int>()
+  entries = listing.parse(files.join("\n"))
+  tree = Tree(entries)
+  var folder = Place.start(), rows = List<Int>()
   for line in lines.lines() {
     match script.read_line(line) {
       :followed(:cd(target)) => folder = tree.enter(folder, target)
@@ -14,7 +15,7 @@ fn reached(files: [Str], lines: Str) -> List<Text> {
     }
   }
 
-  rows.map(row => listed.entries[row].name).sorted()
+  rows.map(row => entries[row].shown_name()).sorted()
 }
 
 test "targets and names are compared as paths" {
@@ -131,7 +132,7 @@ test "-R and find reach each row of their kind once, unless it's behind a link" 
   var wanted = List<Text>()
   for at, entry in entries {
     is_of_kind = kind is none or kind == entry.kind
-    if is_of_kind and not rows[at].is_behind_a_link(rows) { wanted.push(entry.name) }
+    if is_of_kind and not rows[at].is_behind_a_link(rows) { wanted.push(entry.shown_name()) }
   }
 
   expect reached(files.map(file => file[..]), line) == wanted.sorted()
@@ -146,7 +147,8 @@ test "a star mustn't put a name where it would be taken for an option" {
 }
 
 test "names that are only shown alike are different paths" {
-  listed = listing.parse_with_paths(concat(["600 a", [u8(0xe8)], "\n600 a", [u8(0xe9)]]))
+  entries = listing.parse(concat(["600 a", [u8(0xe8)], "\n600 a", [u8(0xe9)]]))
   target = Target(shell.Word { text: ['a', 0xe9] })
-  expect Tree(listed).reach(start(), Operand { target, position: :in_chmod }, :everything) == [1]
+  expect Tree(entries).reach(Place.start(), Operand { target, position: :in_chmod }, :everything)
+    == [1]
 }
