@@ -6,34 +6,34 @@
 import ./actions { Mask, Step }
 import ./combine
 
-// `latest` has an index into `links` for each row. The first link stands for no change at all.
+// `latest` has an index into `stages` for each row. The first stage stands for no change at all.
 pub type History {
   changes: List<List<Step>>,
-  links: List<Link>,
+  stages: List<Stage>,
   latest: List<Size>,
-  chains: ProofOnly<List<List<Step>>>,  // All the steps that each link stands for.
+  chains: ProofOnly<List<List<Step>>>,  // All the steps that each stage stands for.
 }
-  claim are_linked(@links, @changes, @chains)
-  claim every link in @latest { link < @links.size }
+  claim are_chained(@stages, @changes, @chains)
+  claim every stage in @latest { stage < @stages.size }
 
-// One of the changes, after all those that an earlier link stands for.
-data Link { earlier: Size, change: Size }
+// One of the changes, after all those that an earlier stage stands for.
+data Stage { earlier: Size, change: Size }
 
 const unreached = 0
 
-spec fn are_linked(links: [Link], changes: [List<Step>], chains: [List<Step>]) -> Bool {
-  chains.size == links.size
-    and links.size > 0
+spec fn are_chained(stages: [Stage], changes: [List<Step>], chains: [List<Step>]) -> Bool {
+  chains.size == stages.size
+    and stages.size > 0
     and chains[unreached].is_empty()
-    and every at in 1..links.size {
-      links[at].earlier < at
-        and links[at].change < changes.size
-        and chains[at] == chains[links[at].earlier] + changes[links[at].change]
+    and every at in 1..stages.size {
+      stages[at].earlier < at
+        and stages[at].change < changes.size
+        and chains[at] == chains[stages[at].earlier] + changes[stages[at].change]
     }
 }
 
 // The steps that have reached each row, in order.
-pub spec fn History.rows(self) -> [[Step]] { @latest.map(link => @chains.get(link) else []) }
+pub spec fn History.rows(self) -> [[Step]] { @latest.map(stage => @chains.get(stage) else []) }
 
 pub spec fn repeated(steps: [Step], times: Int) -> [Step] {
   if times <= 0 { [] } else { repeated(steps, times - 1) + steps }
@@ -44,7 +44,7 @@ pub fn History.new(row_count: Size) -> History {
 
   History {
     changes: [],
-    links: [Link { earlier: unreached, change: 0 }],
+    stages: [Stage { earlier: unreached, change: 0 }],
     latest: List.filled(row_count, Size(unreached)),
     chains: proof_only([[]]),
   }
@@ -60,21 +60,21 @@ pub fn History.record(edit self, rows: [Int], steps: [Step]) {
   change = @changes.size
   @changes.push(copy steps)
 
-  var next_links = Map<Size, Size>()
+  var next_stages = Map<Size, Size>()
   for row in rows {
-    invariant are_linked(@links, @changes, @chains)
-    invariant every link, next in next_links {
-      link < @links.size and next < @links.size and @chains[next] == @chains[link] + steps
+    invariant are_chained(@stages, @changes, @chains)
+    invariant every stage, next in next_stages {
+      stage < @stages.size and next < @stages.size and @chains[next] == @chains[stage] + steps
     }
 
     earlier = @latest[row]
-    if not next_links.has(earlier) {
-      next_links[earlier] = @links.size
-      @links.push(Link { earlier, change })
+    if not next_stages.has(earlier) {
+      next_stages[earlier] = @stages.size
+      @stages.push(Stage { earlier, change })
       @chains = proof_only(@chains + [@chains[earlier] + steps])
     }
 
-    @latest[row] = next_links[earlier]
+    @latest[row] = next_stages[earlier]
   }
 }
 
@@ -96,10 +96,10 @@ pub fn History.expressions(self, mask: Mask) -> List<Text?> {
 
   var known = Map<Size, Text?>(), found = List<Text?>()
   known[unreached] = none
-  for at, link in @latest {
+  for at, stage in @latest {
     invariant found.size == at
     invariant every done, expression in known {
-      done < @links.size
+      done < @stages.size
         and if expression is some(text) { combine.is_expression_for(text, mask, @chains[done]) }
     }
 
@@ -117,23 +117,23 @@ pub fn History.expressions(self, mask: Mask) -> List<Text?> {
       if are_all_under(@chains[@latest[done]], mask) { found[done] is not none }
     }
 
-    if not known.has(link) { known[link] = combine.expression(@steps_up_to(link), mask) }
-    found.push(copy known[link])
+    if not known.has(stage) { known[stage] = combine.expression(@steps_up_to(stage), mask) }
+    found.push(copy known[stage])
   }
 
   found
 }
 
 fn History.steps_up_to(self, last: Size) -> List<Step> {
-  require last < @links.size
+  require last < @stages.size
   claim result == @chains[last]
 
   var backward = List<Step>(), at = last
   while at != unreached {
-    invariant at < @links.size and @chains[at] + backward.reversed() == @chains[last]
+    invariant at < @stages.size and @chains[at] + backward.reversed() == @chains[last]
 
-    backward.append((copy @changes[@links[at].change]).reversed())
-    at = @links[at].earlier
+    backward.append((copy @changes[@stages[at].change]).reversed())
+    at = @stages[at].earlier
   }
 
   backward.reversed()

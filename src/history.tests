@@ -8,13 +8,13 @@ test "a row has the changes that reached it, in order, as often as they did" {
   expect history.expressions(0o022) == [some("o=g,g=u"), "go=u", "600", "a+", none]
 }
 
-test "rows that the same lines reached share their links" {
+test "rows that the same lines reached share their stages" {
   var history = History(1000)
   for _ in 0..20 {
     history.record(List.filled_by(1000, row => Int(row)), under(0o022, "go-w"))
   }
 
-  expect history.links.size == 21
+  expect history.stages.size == 21
 }
 
 type Row = Int where 0 <= it < 4

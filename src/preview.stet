@@ -148,7 +148,8 @@ fn Run.change(edit self, chmod: Chmod, tree: Tree) -> Text {
     every row, entry in tree.entries {
       times = Tree.reach.calls.flat_map(call => call.result else []).count(each => each == row)
       context = Context { is_directory: entry.kind is :directory, mask: @mask }
-      @modes[row] == repeated(syntax.chain_of(chmod.clauses), times, (old @modes)[row], context)
+      @modes[row]
+        == outcome_of_runs(syntax.chain_of(chmod.clauses), times, (old @modes)[row], context)
     }
   }
 
@@ -215,9 +216,9 @@ fn Run.change(edit self, chmod: Chmod, tree: Tree) -> Text {
 }
 
 // The mode that `times` runs of `chain` leave.
-spec fn repeated(chain: [Action], times: Int, mode: Mode, context: Context) -> Mode {
+spec fn outcome_of_runs(chain: [Action], times: Int, mode: Mode, context: Context) -> Mode {
   if times <= 0 { return mode }
-  actions.outcome(chain, repeated(chain, times - 1, mode, context), context)
+  actions.outcome(chain, outcome_of_runs(chain, times - 1, mode, context), context)
 }
 
 // Each row's steps take it from its listed mode to its current one.
@@ -241,7 +242,7 @@ fn change_rows(
   claim current.size == entries.size
   claim every row, entry in entries {
     context = Context { is_directory: entry.kind is :directory, mask }
-    current[row] == repeated(
+    current[row] == outcome_of_runs(
       syntax.chain_of(clauses),
       rows.count(each => each == row),
       (old current)[row],

@@ -18,7 +18,7 @@ proof fn steps_repeat(earlier: [Step], chain: [Action], times: Int, mode: Mode, 
     earlier + history.repeated(steps, times),
     mode,
     context.is_directory,
-  ) == repeated(chain, times, start, context)
+  ) == outcome_of_runs(chain, times, start, context)
 
   if times > 0 {
     steps_repeat(earlier, chain, times - 1, mode, context)
