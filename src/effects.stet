@@ -12,6 +12,11 @@ import ./modes { Mode }
 // The creation masks under which two chains have to agree.
 pub type Masks = every_mask | only(Mask)
 
+// Unless a mask is given, the chains have to agree under every one.
+pub fn masks_for(given_mask: Mask?) -> Masks {
+  if given_mask is some(mask) { :only(mask) } else { :every_mask }
+}
+
 // In each of these, a class has all of its bits or none.
 const sample_modes: [Mode; 8] = [0o0000, 0o7777, 0o4700, 0o2070, 0o1007, 0o6770, 0o5707, 0o3077]
 

@@ -70,10 +70,6 @@ OneInput is Shown {
   fn text(self) -> LogLine { "the script and the listing can't both be -" }
 }
 
-fn masks_for(umask: Umask?) -> Masks {
-  if umask is some(given) { :only(given.mask) } else { :every_mask }
-}
-
 spec fn are_valid(changes: [cli.AnyText]) -> Bool {
   every change in changes { grammar.meaning(Text(change)) is not none }
 }
@@ -102,7 +98,7 @@ fn preview_script(script: cli.FileOrDash, options: PreviewOptions) -> Answer {
 
   script_text = read_input(script)
   entries = read_listing(options.listing)
-  shown = preview.preview(script_text, entries, masks_for(options.umask), options.combined)
+  shown = preview.preview(script_text, entries, options.umask?.mask, options.combined)
   Answer { text: shown.text, exit_code: if shown.has_unlisted_target { 1 } else { 0 } }
 }
 
@@ -128,10 +124,10 @@ fn answer(command: Command) -> Answer {
     :explain(changes, options) => {
       clauses = clauses_of(changes)
       entries = options.listing.map(file => read_listing(file))
-      report.report(clauses, masks_for(options.umask), entries)
+      report.report(clauses, options.umask?.mask, entries)
     }
     :collapse(changes, options) => {
-      masks = masks_for(options.umask)
+      masks = effects.masks_for(options.umask?.mask)
       collapsed = collapse.collapse(syntax.actions_in(clauses_of(changes)), masks)
       collapse.expression(collapsed, masks) + "\n"
     }

@@ -5,7 +5,6 @@ part proofs/preview
 import printf
 import ./actions { Action, Context, Mask, Step }
 import ./collapse
-import ./effects { Masks }
 import ./entry { Entry }
 import ./grammar
 import ./history { History }
@@ -34,7 +33,12 @@ data Run {
   has_unlisted_target: Bool = false,
 }
 
-pub fn preview(script_text: [u8], listed: [Entry], masks: Masks, is_combined: Bool) -> Preview {
+pub fn preview(
+  script_text: [u8],
+  listed: [Entry],
+  given_mask: Mask?,
+  is_combined: Bool,
+) -> Preview {
   // The report ends with a table in which a row that no target reached has kept its mode.
   claim if succeeds {
     last report.mode_table(entries, finals, _) returned shown_table
@@ -54,7 +58,7 @@ pub fn preview(script_text: [u8], listed: [Entry], masks: Masks, is_combined: Bo
       and every row, expression in expressions {
         context = Context {
           is_directory: entries[row].kind is :directory,
-          mask: report.mask_in(masks),
+          mask: report.starting_mask(given_mask),
         }
 
         if expression is some(change) {
@@ -67,7 +71,7 @@ pub fn preview(script_text: [u8], listed: [Entry], masks: Masks, is_combined: Bo
   // They're all that the history gave for that mask.
   claim if succeeds and is_combined {
     last History.expressions(_, mask) returned found
-      and mask == report.mask_in(masks)
+      and mask == report.starting_mask(given_mask)
       and last report.mode_table(_, _, expressions) returned _
       and expressions == found
   }
@@ -76,11 +80,11 @@ pub fn preview(script_text: [u8], listed: [Entry], masks: Masks, is_combined: Bo
   var run = Run {
     modes: listed.map(entry => entry.mode),
     history: if is_combined { History(listed.size) } else { none },
-    mask: report.mask_in(masks),
+    mask: report.starting_mask(given_mask),
     folder: Place.start(),
   }
 
-  var text = report.mask_line(masks) + "\n"
+  var text = report.mask_line(given_mask) + "\n"
 
   // As in sh, a carriage return doesn't end a line.
   for at, line in script_text.split('\n').list() {
@@ -100,7 +104,7 @@ pub fn preview(script_text: [u8], listed: [Entry], masks: Masks, is_combined: Bo
     }
   }
 
-  expressions = run.history.map(kept => kept.expressions(report.mask_in(masks))) else []
+  expressions = run.history.map(kept => kept.expressions(report.starting_mask(given_mask))) else []
   text.add("\n" + report.mode_table(listed, run.modes, expressions))
   Preview { text, has_unlisted_target: run.has_unlisted_target }
 }

@@ -35,7 +35,7 @@ fn first_to_refuse(samples: [Sample]) -> Int? {
 
 fn refused_line(samples: [Sample]) -> Int? {
   text = samples.map(sample => sample.line).join("\n")
-  _ = preview(text, [], :every_mask, false) catch refusal { return refusal.number }
+  _ = preview(text, [], none, false) catch refusal { return refusal.number }
   none
 }
 

@@ -40,8 +40,8 @@ pub spec fn count_of(changed: Int, total: Int) -> [u8] {
 }
 
 // `entries` is none if no listing was given.
-pub fn report(clauses: [Clause], masks: Masks, entries: List<Entry>?) -> Text {
-  spec stated_mask = if masks is :only(given) { given } else { 0o022 }
+pub fn report(clauses: [Clause], given_mask: Mask?, entries: List<Entry>?) -> Text {
+  spec stated_mask = given_mask else 0o022
   claim result.size > 18
     and result.bytes[..15] == "Creation mask: "
     and modes.octal_mode(result.bytes[15..18]) == stated_mask
@@ -51,10 +51,11 @@ pub fn report(clauses: [Clause], masks: Masks, entries: List<Entry>?) -> Text {
     result.bytes.ends_with(table_of(listed, syntax.chain_of(clauses), stated_mask))
   }
 
-  mask = mask_in(masks)
-  var text = mask_line(masks) + "\n"
+  mask = starting_mask(given_mask)
+  var text = mask_line(given_mask) + "\n"
   for line in clause_lines(clauses, mask) { text.add("{line}\n") }
 
+  masks = effects.masks_for(given_mask)
   collapsed = collapse.collapse(syntax.actions_in(clauses), masks)
   if clauses.size > 1 { text.add("\n" + collapsed_line(collapsed, masks)) }
 
@@ -63,13 +64,11 @@ pub fn report(clauses: [Clause], masks: Masks, entries: List<Entry>?) -> Text {
   text
 }
 
-pub fn mask_in(masks: Masks) -> Mask {
-  if masks is :only(given) { given } else { usual_mask }
-}
+pub fn starting_mask(given_mask: Mask?) -> Mask { given_mask else usual_mask }
 
-pub fn mask_line(masks: Masks) -> Text {
-  remark = if masks is :every_mask { " (assumed)" } else { "" }
-  "Creation mask: {modes.to_short_octal(mask_in(masks))}{remark}\n"
+pub fn mask_line(given_mask: Mask?) -> Text {
+  remark = if given_mask is none { " (assumed)" } else { "" }
+  "Creation mask: {modes.to_short_octal(starting_mask(given_mask))}{remark}\n"
 }
 
 // Each clause, with its explanation under it.

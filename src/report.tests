@@ -27,7 +27,7 @@ test "the report explains each clause under the stated mask, and then collapses 
     wanted.append(["", "As one expression, under {scope} mask: {expression}{remark}"])
   }
 
-  lines = report(clauses, masks, none).lines().map(line => "{line}")
+  lines = report(clauses, given, none).lines().map(line => "{line}")
   expect lines[0].ends_with(" (assumed)") == (given is none)
   expect lines[2..] == wanted
 }
