@@ -53,13 +53,17 @@ pub fn settle_kinds(edit entries: List<Entry>) {
   var names = entries.map(entry => entry.name[..])
   names.sort()
 
-  kinds = entries.map(entry => if entry.is_kind_given {
-    entry.kind
-  } else {
-    kind_by_name(entry.name, names)
-  })
+  kinds = entries.map(entry => entry.given_kind() else kind_by_name(entry.name, names))
+  prove every entry in entries {
+    (any name in names { is_under(name, entry.name) })
+      == any other in entries { is_under(other.name, entry.name) }
+  }
 
-  for at, kind in kinds { entries[at].kind = kind }
+  for at, kind in kinds {
+    invariant every done in 0..at { entries[done].kind == kinds[done] }
+
+    entries[at].kind = kind
+  }
 }
 
 fn kind_by_name(name: [u8], sorted_names: [[u8]]) -> Kind {

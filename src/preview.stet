@@ -33,6 +33,19 @@ data Run {
   has_unlisted_target: Bool = false,
 }
 
+// The mode that `times` runs of `chain` leave.
+spec fn outcome_of_runs(chain: [Action], times: Int, mode: Mode, context: Context) -> Mode {
+  if times <= 0 { return mode }
+  actions.outcome(chain, outcome_of_runs(chain, times - 1, mode, context), context)
+}
+
+// Each row's steps take it from its listed mode to its current one.
+spec fn leads_to(rows: [[Step]], entries: [Entry], current: [Mode]) -> Bool {
+  rows.size == entries.size and current.size == entries.size and every row, entry in entries {
+    current[row] == actions.outcome_of_steps(rows[row], entry.mode, entry.kind is :directory)
+  }
+}
+
 pub fn preview(
   script_text: [u8],
   listed: [Entry],
@@ -178,58 +191,37 @@ fn Run.change(edit self, chmod: Chmod, tree: Tree) -> Text {
     @modes[row] == (old @modes)[row] or any Tree.reach(_, _, _, _) returned rows { rows.has(row) }
   }
 
-  var notes = report.clause_lines(chmod.clauses, @mask).map(line => "  {line}\n").join("")
-  var all_rows = List<Int>()
+  found = find_rows(chmod, tree, @folder)
+  if not found.unlisted.is_empty() { @has_unlisted_target = true }
+  if edit @history is some(kept) { kept.record(found.rows, steps_in(chmod.clauses, @mask)) }
+
+  count = change_rows(edit @modes, found.rows, tree.entries, chmod.clauses, @mask)
+  proof if old @history is some(earlier) and leads_to(earlier.rows(), tree.entries, old @modes) {
+    history_keeps_up(old self, self, tree.entries, found.rows, syntax.chain_of(chmod.clauses))
+  }
+
+  change_notes(chmod.clauses, @mask, found.unlisted, count)
+}
+
+// A row is in `rows` once for each time that it was reached. `unlisted` has the text of each target
+// that reached none.
+data Found { rows: List<Int> = [], unlisted: List<List<u8>> = [] }
+
+fn find_rows(chmod: Chmod, tree: Tree, folder: Place) -> Found {
+  var found = Found {}
   for operand in chmod.operands {
-    invariant all_rows == Tree.reach.calls.flat_map(call => call.result else [])
+    invariant found.rows == Tree.reach.calls.flat_map(call => call.result else [])
 
-    reached = tree.reach(@folder, operand, chmod.scope)
-    if reached.is_empty() {
-      notes.add("  nothing listed for {shown(operand.target.text)}\n")
-      @has_unlisted_target = true
-    }
-
-    all_rows.append(reached)
+    reached = tree.reach(folder, operand, chmod.scope)
+    if reached.is_empty() { found.unlisted.push(operand.target.text) }
+    found.rows.append(reached)
   }
 
-  if edit @history is some(kept) {
-    kept.record(all_rows, syntax.actions_in(chmod.clauses)
-      .map(action => Step { action, mask: @mask }))
-  }
-
-  count = change_rows(edit @modes, all_rows, tree.entries, chmod.clauses, @mask)
-  proof if old @history is some(earlier)
-      and @history is some(kept)
-      and leads_to(earlier.rows(), tree.entries, old @modes) {
-    prove every row, entry in tree.entries {
-      @modes[row]
-        == actions.outcome_of_steps(kept.rows()[row], entry.mode, entry.kind is :directory)
-    } by {
-      spec context = Context { is_directory: entry.kind is :directory, mask: @mask }
-      steps_repeat(
-        earlier.rows()[row],
-        syntax.chain_of(chmod.clauses),
-        all_rows.count(each => each == row),
-        entry.mode,
-        context,
-      )
-    }
-  }
-
-  notes + "  " + report.count_line(count.changed, count.reached)
+  found
 }
 
-// The mode that `times` runs of `chain` leave.
-spec fn outcome_of_runs(chain: [Action], times: Int, mode: Mode, context: Context) -> Mode {
-  if times <= 0 { return mode }
-  actions.outcome(chain, outcome_of_runs(chain, times - 1, mode, context), context)
-}
-
-// Each row's steps take it from its listed mode to its current one.
-spec fn leads_to(rows: [[Step]], entries: [Entry], current: [Mode]) -> Bool {
-  rows.size == entries.size and current.size == entries.size and every row, entry in entries {
-    current[row] == actions.outcome_of_steps(rows[row], entry.mode, entry.kind is :directory)
-  }
+fn steps_in(clauses: [Clause], mask: Mask) -> List<Step> {
+  syntax.actions_in(clauses).map(action => Step { action, mask })
 }
 
 data Count { changed: Int, reached: Int }
@@ -274,6 +266,14 @@ fn change_rows(
   }
 
   Count { changed: before.count(((row, mode)) => current[row] != mode), reached: distinct.size }
+}
+
+// What the report has under a line of chmod or find.
+fn change_notes(clauses: [Clause], mask: Mask, unlisted: [List<u8>], count: Count) -> Text {
+  var notes = report.clause_lines(clauses, mask).map(line => "  {line}\n").join("")
+  for target in unlisted { notes.add("  nothing listed for {shown(target)}\n") }
+
+  notes + "  " + report.count_line(count.changed, count.reached)
 }
 
 // A tab is harmless, and is often between a script's words.

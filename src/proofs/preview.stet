@@ -25,3 +25,29 @@ proof fn steps_repeat(earlier: [Step], chain: [Action], times: Int, mode: Mode, 
     steps_go_on(earlier + history.repeated(steps, times - 1), chain, mode, context)
   }
 }
+
+// A line adds its steps to each of `rows`, and changes their modes by them. So if the history led
+// to the modes before that line, it still does.
+proof fn history_keeps_up(before: Run, after: Run, entries: [Entry], rows: [Int], chain: [Action]) {
+  spec steps = chain.map(action => Step { action, mask: after.mask })
+  spec earlier = before.history?.rows() else []
+  spec later = after.history?.rows() else []
+
+  require leads_to(earlier, entries, before.modes)
+  require later.size == entries.size and after.modes.size == entries.size
+  require every row, entry in entries {
+    times = rows.count(each => each == row)
+    context = Context { is_directory: entry.kind is :directory, mask: after.mask }
+    later[row] == earlier[row] + history.repeated(steps, times)
+      and after.modes[row] == outcome_of_runs(chain, times, before.modes[row], context)
+  }
+
+  claim leads_to(later, entries, after.modes)
+
+  prove every row, entry in entries {
+    after.modes[row] == actions.outcome_of_steps(later[row], entry.mode, entry.kind is :directory)
+  } by {
+    spec context = Context { is_directory: entry.kind is :directory, mask: after.mask }
+    steps_repeat(earlier[row], chain, rows.count(each => each == row), entry.mode, context)
+  }
+}
