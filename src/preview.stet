@@ -10,10 +10,11 @@ import ./grammar
 import ./history { History }
 import ./modes { Mode }
 import ./report
-import ./script { Chmod, Command, Unfinished }
+import ./script { Chmod, Command }
+import ./shell
 import ./syntax { Clause }
 import ./tree { Place, Tree }
-import ./shell
+import ./unfinished { Unfinished }
 
 pub data Preview { text: Text, has_unlisted_target: Bool }
 

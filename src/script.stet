@@ -30,8 +30,6 @@ pub type Problem =
   | form(Form)
   | not_followed
   | folder_stack
-  | continued
-  | in_subshell
 
 // The lines that are followed.
 pub table Form | usage: LogLine {
@@ -58,8 +56,6 @@ pub Problem is Shown {
       :form(form) => "expected {form.usage}"
       :not_followed => "it has chmod, umask or cd, but not in a form that can be followed"
       :folder_stack => "can't follow pushd or popd. Use cd"
-      :continued => "it continues a skipped line that ends with \\, | or &&"
-      :in_subshell => "can't follow cd or umask while an earlier ( is open"
     }
   }
 }
@@ -105,28 +101,6 @@ pub fn read_line(line: [u8]) -> Line {
   if names_a_command(line) { fail Problem.not_followed }
   if has_word(line, "pushd") or has_word(line, "popd") { fail Problem.folder_stack }
   :skipped
-}
-
-// What the skipped lines so far have begun, and not ended.
-pub type Unfinished { open_parentheses: Size, is_continued: Bool }
-
-pub fn Unfinished.new() -> Unfinished { Unfinished { open_parentheses: 0, is_continued: false } }
-
-// A skipped line isn't split into words, so what's in its quotes and its comment counts too.
-pub fn Unfinished.add_skipped(edit self, line: [u8]) {
-  for byte in line {
-    if byte == '(' { @open_parentheses += 1 }
-    if byte == ')' and @open_parentheses > 0 { @open_parentheses -= 1 }
-  }
-
-  trimmed = line.trim_chars(shell.blanks)
-  @is_continued = [`\`, "|", "&&"].any(ending => trimmed.ends_with(ending))
-}
-
-// Fails if sh may not run the command that comes next, or may forget it when a subshell ends.
-pub fn Unfinished.check(self, command: Command) {
-  if @is_continued { fail Problem.continued }
-  if @open_parentheses > 0 and command is :cd(_) | :umask(_) { fail Problem.in_subshell }
 }
 
 // Returns none if the line doesn't begin as one that's followed.
