@@ -39,6 +39,16 @@ pub table Form | usage: LogLine {
   cd           | "cd and one folder, with no option and no *"
 }
 
+// A line that has one of these words is followed or refused, never skipped. If it has several, the
+// highest in this table decides the reason for a refusal.
+table GuardedWord | has_a_form: Bool {
+  chmod           | true
+  umask           | true
+  cd              | true
+  pushd           | false
+  popd            | false
+}
+
 pub Problem is Shown {
   fn text(self) -> LogLine {
     match self {
@@ -98,9 +108,9 @@ pub fn read_line(line: [u8]) -> Line {
 
   if shell.has_no_words(line) { return :ignored }
   if read_command(line) is some(command) { return :followed(command) }
-  if names_a_command(line) { fail Problem.not_followed }
-  if has_word(line, "pushd") or has_word(line, "popd") { fail Problem.folder_stack }
-  :skipped
+
+  guarded = GuardedWord.all.first_where(word => has_word(line, word.name)) else return :skipped
+  fail if guarded.has_a_form { Problem.not_followed } else { Problem.folder_stack }
 }
 
 // Returns none if the line doesn't begin as one that's followed.
@@ -110,9 +120,7 @@ fn read_command(line: [u8]) -> Command? {
   words = if has_sudo { split.words[1..] } else { split.words[..] }
   form = try Form.from_name(try (try words.first()).text.utf8())
   if has_sudo and form is :umask | :cd { fail Problem.not_followed }
-  if form is :find and not names_a_command(line) and not words.any(word => word.text == "chmod") {
-    return none
-  }
+  if form is :find and not find_needs_reading(line, words) { return none }
 
   var arguments = copy words[1..]
   if split.stop is some(stop) {
@@ -128,6 +136,16 @@ fn read_command(line: [u8]) -> Command? {
   }
 }
 
+// Most lines of find have nothing to do with modes, and are skipped. It takes two tests to tell.
+// The words end at anything that sh treats specially, and the line's text misses a chmod that's
+// written with quotes in it, as ch'mod' is.
+fn find_needs_reading(line: [u8], words: [Word]) -> Bool {
+  GuardedWord.all.any(guarded => guarded.has_a_form and has_word(line, guarded.name))
+    or words.any(word => word.text == "chmod")
+}
+
+// Whether `rest` is find's `\;` and at most a comment. A # only begins a comment after a blank, so
+// to sh, `\;#` is one word that isn't a semicolon.
 fn is_closing_semicolon(rest: [u8]) -> Bool {
   rest.strip_prefix(`\;`) is some(after)
     and shell.has_no_words(after)
@@ -143,7 +161,7 @@ fn read_chmod(arguments: [Word]) -> Chmod {
     } else if position is :in_chmod and word.text == "-R" {
       scope = :everything
     } else if clauses is none {
-      clauses = read_change(word, position)
+      clauses = read_change(word.text.utf8_lossy(), position)
     } else {
       operands.push(read_operand(word, position))
     }
@@ -154,22 +172,24 @@ fn read_chmod(arguments: [Word]) -> Chmod {
 }
 
 fn read_find(arguments: [Word]) -> Chmod {
-  end = arguments.find_where(word => word.text == "-type") else fail Problem.form(:find)
-  tests = arguments[end..].map(word => word.text.utf8_lossy())
-  if end == 0 or tests[..] is not ["-type", "f" | "d", "-exec", "chmod", _, `{}`, "+" | ";"] {
-    fail Problem.form(:find)
+  target_count = arguments.find_where(word => word.text == "-type") else fail Problem.form(:find)
+  if target_count == 0 { fail Problem.form(:find) }
+
+  rest = arguments[target_count..].map(word => word.text.utf8_lossy())
+  ["-type", letter, "-exec", "chmod", change, `{}`, "+" | ";"] =
+    rest[..] else fail Problem.form(:find)
+  scope: Scope = match letter {
+    "f" => :regular_files
+    "d" => :directories
+    else => fail Problem.form(:find)
   }
 
-  Chmod {
-    operands: arguments[..end].map(word => read_operand(word, :in_find)),
-    scope: if tests[1] == "f" { :regular_files } else { :directories },
-    clauses: read_change(arguments[end + 4], :in_chmod),
-  }
+  operands = arguments[..target_count].map(word => read_operand(word, :in_find))
+  Chmod { clauses: read_change(change, :in_chmod), scope, operands }
 }
 
 // chmod takes -w for a change, but --w and -v for options.
-fn read_change(word: Word, position: Position) -> List<Clause> {
-  text = word.text.utf8_lossy()
+fn read_change(text: Str, position: Position) -> List<Clause> {
   if position.takes_for_option(text) and not change_signs.has(text[1]) { fail Problem.option(text) }
   syntax.parse(text) catch bad { fail Problem.change(bad) }
 }
@@ -190,10 +210,6 @@ fn read_mask(arguments: [Word]) -> Mask? {
 fn read_folder(arguments: [Word]) -> Target? {
   [word] = arguments else return none
   if word.text.starts_with("-") or not word.stars.is_empty() { none } else { Target(word) }
-}
-
-fn names_a_command(line: [u8]) -> Bool {
-  has_word(line, "chmod") or has_word(line, "umask") or has_word(line, "cd")
 }
 
 // Whether `word` is in the line, with no letter or digit beside it.
