@@ -2,17 +2,13 @@
 """Draws scripts with commands of several lines. A preview has to refuse each, or show what bash leaves."""
 import os
 import random
-import shutil
 import subprocess
-import sys
 
-PROGRAM = os.environ["PROGRAM"]
+from support import PROGRAM, read_report, skip_without
+
 rng = random.Random(600)
 
-if not shutil.which("bash"):
-    with open(os.environ["SKIP_FILE"], "w") as reason:
-        reason.write("this needs bash")
-    sys.exit(0)
+skip_without("bash")
 
 # A script has 3 commands, with at most 4 simple ones in each. So every `cd s` finds its folder.
 KEYS = ["s/" * depth + "key" for depth in range(13)]
@@ -52,8 +48,8 @@ for _ in range(400):
     for key in KEYS:
         os.chmod(key, 0o644)
     subprocess.run(["bash", "-c", script], umask=0o022, capture_output=True)
-    shown = [int(row.split()[3], 8) for row in run.stdout.split(" Name\n")[1].splitlines()[:-2]]
     assert run.returncode == 0, script
+    shown = [int(row.octal_after, 8) for row in read_report(run.stdout).rows]
     assert shown == [os.stat(key).st_mode & 0o7777 for key in KEYS], f"bash differs on {script!r}"
     followed += 1
 

@@ -4,15 +4,12 @@ import os
 import random
 import stat
 import subprocess
-import sys
 
-PROGRAM = os.environ["PROGRAM"]
+from support import PROGRAM, Row, read_report, skip_without
+
 rng = random.Random(2755)
 
-if b"GNU" not in subprocess.run(["chmod", "--version"], capture_output=True).stdout:
-    with open(os.environ["SKIP_FILE"], "w") as reason:
-        reason.write("this needs GNU chmod")
-    sys.exit(0)
+skip_without("GNU chmod")
 
 
 def output(*command, **options):
@@ -61,10 +58,9 @@ def after_chmod(before, changes, mask):
 
 
 def predicted(listing, changes, mask):
-    report = output(PROGRAM, "explain", "--umask", f"{mask:o}", "--listing", "-", "--", *changes,
-                    input=listing)
-    *rows, _, summary = report.split("Name\n")[1].splitlines()
-    return {row.split()[5]: row.split()[:5] for row in rows}, summary
+    report = read_report(output(PROGRAM, "explain", "--umask", f"{mask:o}", "--listing", "-", "--",
+                                *changes, input=listing))
+    return {row.name: row for row in report.rows}, report.summary
 
 
 def both_forms(name, mode):
@@ -73,8 +69,8 @@ def both_forms(name, mode):
 
 def table_of(before, after):
     """The rows by name, and the summary, that `predicted` should give."""
-    rows = {name: both_forms(name, mode) + ["==" if after[name] == mode else "->"]
-            + both_forms(name, after[name]) for name, mode in before.items()}
+    rows = {name: Row(*both_forms(name, mode), "==" if after[name] == mode else "->",
+                      *both_forms(name, after[name]), name) for name, mode in before.items()}
     changed = sum(after[name] != mode for name, mode in before.items())
     return rows, f"{changed:,} of {len(before):,} modes would change."
 

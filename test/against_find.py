@@ -3,15 +3,12 @@
 import os
 import random
 import subprocess
-import sys
 
-PROGRAM = os.environ["PROGRAM"]
+from support import PROGRAM, skip_without
+
 rng = random.Random(2775)
 
-if b"GNU" not in subprocess.run(["find", "--version"], capture_output=True).stdout:
-    with open(os.environ["SKIP_FILE"], "w") as reason:
-        reason.write("this needs GNU find")
-    sys.exit(0)
+skip_without("GNU find")
 
 # Several begin alike, and the last two aren't UTF-8 and are shown alike.
 NAMES = [b"a", b"a b", b"a-b", b"a.d", b"a0", b"ab", b"caf\xe8", b"caf\xe9"]

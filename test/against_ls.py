@@ -3,14 +3,10 @@
 import os
 import stat
 import subprocess
-import sys
 
-PROGRAM = os.environ["PROGRAM"]
+from support import PROGRAM, read_report, skip_without
 
-if b"GNU" not in subprocess.run(["ls", "--version"], capture_output=True).stdout:
-    with open(os.environ["SKIP_FILE"], "w") as reason:
-        reason.write("this needs GNU ls")
-    sys.exit(0)
+skip_without("GNU ls")
 
 FOLDERS = ["a", "total 2024", "total 2024/q1", "644 b"]
 NAMES = ["c", " d", "e:", "total 5", "9:30 meeting", "12:30 lunch", "2024 tax", "5 May 6 2024 notes"]
@@ -41,9 +37,8 @@ def explain(options, style):
 
 for style in STYLES:
     for options in ["-lR", "-lRh", "-lRn", "-lRo", "-lRgo", "-lR --si", "-lRn --author --si"]:
-        report = explain(options, style).stdout.decode()
-        rows = report.split("Name\n")[1].splitlines()[:-2]
-        shown = sorted((row[5:15], row[38:]) for row in rows)
+        report = read_report(explain(options, style).stdout.decode())
+        shown = sorted((row.letters_before, row.name) for row in report.rows)
         assert shown == wanted, f"ls {options} with {style}: {set(shown) ^ set(wanted)}"
 
 for style in STYLES + [UNKNOWN_STYLE]:

@@ -8,20 +8,12 @@ import random
 import re
 import shutil
 import subprocess
-import sys
 
-PROGRAM = os.environ["PROGRAM"]
+from support import PROGRAM, read_report, skip_without
+
 rng = random.Random(4755)
 
-
-def is_gnu(program):
-    return b"GNU" in subprocess.run([program, "--version"], capture_output=True).stdout
-
-
-if not (shutil.which("dash") and is_gnu("chmod") and is_gnu("find")):
-    with open(os.environ["SKIP_FILE"], "w") as reason:
-        reason.write("this needs dash, GNU chmod and GNU find")
-    sys.exit(0)
+skip_without("dash", "GNU chmod", "GNU find")
 
 # A script has at most 6 lines, and a path climbs at most 3 levels. So none can leave these folders.
 LINES, STEPS = 6, 3
@@ -125,27 +117,26 @@ def preview(lines, before, *options):
 def check_combined(lines, before, plain):
     """Returns how many rows had an expression. `plain` is the run without --combined."""
     run = preview(lines, before, "--combined")
-    head, table = run.stdout.decode().split(" Name\n")
-    ending = re.compile(r"  \[(\S+)\]$", re.MULTILINE)
+    report = read_report(run.stdout.decode(), is_combined=True)
+    bare_rows = [row._replace(expression=None) for row in report.rows]
     assert run.returncode == plain.returncode, lines
-    assert f"{head} Name\n{ending.sub('', table)}" == plain.stdout.decode(), lines
+    assert report._replace(rows=bare_rows) == read_report(plain.stdout.decode()), lines
 
     os.mkdir("rows")
     paths, wanted = {}, {}
-    for number, row in enumerate(table.splitlines()[:-2]):
-        mode, letters, arrow, final = row.split()[:4]
-        if found := ending.search(row):
+    for number, row in enumerate(report.rows):
+        if row.expression:
             path = f"rows/{number}"
-            os.mkdir(path) if letters.startswith("d") else open(path, "w").close()
-            os.chmod(path, int(mode, 8))
-            paths.setdefault(found[1], []).append(path)
-            wanted[path] = int(final, 8)
+            os.mkdir(path) if row.letters_before.startswith("d") else open(path, "w").close()
+            os.chmod(path, int(row.octal_before, 8))
+            paths.setdefault(row.expression, []).append(path)
+            wanted[path] = int(row.octal_after, 8)
         else:
-            assert arrow == "==" or re.search(r"umask.*\+u", "\n".join(lines), re.DOTALL), (lines, row)
+            assert row.arrow == "==" or re.search(r"umask.*\+u", "\n".join(lines), re.DOTALL), (lines, row)
 
     for expression, group in paths.items():
         subprocess.run(["chmod", "--", expression, *group], umask=0o022, check=True)
-    assert {path: os.stat(path).st_mode & 0o7777 for path in wanted} == wanted, f"{lines}:\n{table}"
+    assert {path: os.stat(path).st_mode & 0o7777 for path in wanted} == wanted, (lines, report.rows)
     shutil.rmtree("rows")
     return len(wanted)
 
@@ -178,7 +169,7 @@ for _ in range(300):
     assert listing(command, start) == before, f"{lines}: a real file was touched"
 
     subprocess.run(["dash", os.path.abspath("script")], cwd=start, umask=0o022, capture_output=True)
-    shown = [row.split()[4] for row in run.stdout.decode().split(" Name\n")[1].splitlines()[:-2]]
+    shown = [row.letters_after for row in read_report(run.stdout.decode()).rows]
     assert shown == modes_in(listing(command, start)), f"{lines} on\n{before.decode()}"
     combined += check_combined(lines, before, run)
     followed += len(lines)
