@@ -23,49 +23,46 @@
     each under the mask that was in force for it.
 
 ## Other rules
-- `-rw-r--r--` is both a listing and a valid change. `translate` reads it as a listing. `explain` and
-  `collapse` read it as chmod would, as a change that removes permissions.
+These are the ones that neither SPEC.md nor README.md gives.
+
+### Changes and their explanations
 - An octal mode can't be joined to other clauses by a comma, as in chmod. Digits after an operator,
   as in `+111`, can, and they ignore the creation mask.
-- A symbolic link's own mode never changes. What chmod would do to its target isn't shown, unless the
-  target is listed too. Devices, pipes and sockets change as regular files do.
-- Each line of a listing has its own row and mode, even if a name is repeated or two names are hard
-  links.
-- Blank lines and the `total` lines of `ls` are skipped. A heading from `ls -lR` is put in front of
-  the names below it, up to the next `total`.
-- Any other line without a mode and a name is an error. So is a line with numbers in front of a mode
-  such as `-rw-r--r--`, as from `ls -ls`, `ls -li` or `find -ls`.
-- If a line's mode doesn't say the file's kind, blanks around the name are ignored.
-- To find what's listed under a name, names are compared byte for byte, with any heading's folder in
-  front. So two that are shown alike, with a U+FFFD, may still differ. The name in a line of `ls` is
-  all that its row shows, with a link's `-> target` or the details before an unknown date. A heading
-  with no files below it doesn't make a directory.
-- The dates that are known in an `ls -l` line are English ones, with or without seconds, and those of
-  `--time-style=iso`, `long-iso` and `full-iso`. With any other, all that follows the mode is shown as
-  the name.
-- A number between a group's words is all digits. An author after those words may be a number only if
-  it's the same as the owner.
-- Control characters and bytes that aren't UTF-8 in a name are shown as U+FFFD.
 - The lines that explain one operator happen at once. In them, "now" and "already" mean just before
   that operator, and after any that came before it.
 - A clause that names no class gets a note of all that the creation mask holds back, even permissions
   that the clause doesn't act on.
 - `explain` leaves out the collapsed expression if there's only one clause.
-- In a script, only spaces and tabs are blanks, and only a line feed ends a line. So a carriage
-  return is a part of the last word, as in sh. Lines and targets are shown as names are, except that
-  tabs are kept.
-- An unquoted `[`, a `~` that begins a word, and a backslash between double quotes are always
-  refused. So are a `umask` above 777, and a `cd` with an option, a `*` or no folder.
-- `chmod`, `umask`, `cd`, `pushd` or `popd` in the trailing comment of any other line gets that line
-  refused too. A letter beside one of them may be from any alphabet.
-- chmod's change may begin with one dash, as in `chmod -w a`, and `--` may also come after it.
-- A folder that a script names is taken to exist, even if it isn't listed. But from a target's first
-  `*` on, only listed names and the folders that they're in are found.
-- A target that passes through a listed file that isn't a folder, as `notes.txt/..` does, reaches no
-  row.
-- A `*` that matches a listed link is refused, even if more of the target follows it.
-- A target such as `*/..`, which sh expands to several paths for one file, changes it once for each.
-- `..` holds the folder that the script starts in. That folder's name isn't known, so only a bare `*`
-  matches it.
 - With `--combined`, a change that names no class is kept as it's written if it does the same under
   the first line's mask as under its own. Otherwise its classes are named.
+
+### Listings
+- Each line of a listing has its own row and mode, even if a name is repeated or two names are hard
+  links.
+- Devices, pipes and sockets change as regular files do.
+- Blank lines and the `total` lines of `ls` are skipped. A heading from `ls -lR` is put in front of
+  the names below it, up to the next `total`.
+- Any other line without a mode and a name is an error. So is a line with numbers in front of a mode
+  such as `-rw-r--r--`, as from `ls -ls`, `ls -li` or `find -ls`.
+- If a line's mode doesn't say the file's kind, blanks after the name are ignored.
+- The names that show whether a file is a directory are all that their rows show, with any heading's
+  folder, a link's `-> target` or the details before an unknown date. Two that are shown alike, with a
+  U+FFFD, may still differ. A heading with no files below it doesn't make a directory.
+- A number between a group's words is all digits. An author after those words may be a number only if
+  it's the same as the owner.
+- Control characters and bytes that aren't UTF-8 in a name are shown as U+FFFD. A script's lines and
+  targets are shown in the same way, except that tabs are kept.
+
+### Scripts
+- Only spaces and tabs are blanks, and only a line feed ends a line. So a carriage return is a part of
+  the last word, as in sh.
+- An unquoted `[`, a `~` that begins a word, and a backslash between double quotes are always
+  refused. So are a `umask` above 777, and a `cd` with an option, a `*` or no folder.
+- `chmod`, `umask`, `cd`, `pushd` or `popd` in the trailing comment of a line that isn't followed gets
+  that line refused too. A letter beside one of them may be from any alphabet.
+- chmod's change may begin with one dash, as in `chmod -w a`, and `--` may also come after it.
+- From a target's first `*` on, only listed names and the folders that they're in are found.
+- A target that passes through a listed file that isn't a folder, as `notes.txt/..` does, reaches no
+  row.
+- A target such as `*/..`, which sh expands to several paths for one file, changes it once for each.
+- `..` holds the folder that the script starts in, so `-R` and find go down into that from there.
