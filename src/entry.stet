@@ -21,7 +21,12 @@ pub fn Entry.given_kind(self) -> Kind? {
   if @is_kind_given { @kind } else { none }
 }
 
-pub fn Entry.shown_name(self) -> Text { @name.utf8_lossy() }
+pub fn Entry.shown_name(self) -> Text {
+  // It's the whole name, and not the path, so a link's target is shown too.
+  claim result == @name.utf8_lossy()
+
+  @name.utf8_lossy()
+}
 
 // Whether `name` is that of something in `folder`, any number of levels down.
 spec fn is_under(name: [u8], folder: [u8]) -> Bool { name.starts_with(folder + "/") }
@@ -59,11 +64,7 @@ pub fn settle_kinds(edit entries: List<Entry>) {
       == any other in entries { is_under(other.name, entry.name) }
   }
 
-  for at, kind in kinds {
-    invariant every done in 0..at { entries[done].kind == kinds[done] }
-
-    entries[at].kind = kind
-  }
+  for at, kind in kinds { entries[at].kind = kind }
 }
 
 fn kind_by_name(name: [u8], sorted_names: [[u8]]) -> Kind {
